@@ -1,0 +1,22 @@
+# Notes
+
+## Open questions about the spec
+- **What is a "matching ring"?** Here it's a ring of the name that the link asks for. The tile next
+  door needn't state the link too, and if it does, that's the same link.
+- **What does a ring hold if its aspect ratio isn't in the table?** Here it holds what the next
+  lower ratio does, which errs toward refusing. A ring below the whole table is a mistake.
+- **Does the wire of the rings that pass through matter?** In real maille it does, but the spec's
+  table goes by the holding ring alone, so a thick ring and a thin one each count as one.
+- **Is a piece that falls into separate parts a mistake?** The spec doesn't say so, and captive
+  rings are linked to nothing, so it's accepted, and the output says how many parts there are.
+
+## Rules that must always hold
+1. Every link that leaves a tile meets its ring next door, or the chart is refused. A link is left
+   off only at the piece's outer border, and a tube's seam is no border.
+2. I'm never told to put more rings through a ring than my table allows, counting those from
+   neighboring tiles. A ring that's exactly full is fine.
+3. The list adds each ring once.
+4. The list makes each link of the chart once, makes no other, and only sends a ring through rings
+   that are already there.
+5. The totals are the rings that the list uses, so I buy the right number of each size.
+6. A chart with a mistake gives no instructions, and the message points at the place in the chart.
