@@ -7,6 +7,34 @@ pub data Chart {
   fit_table: List<fit.Row> = [],
   fit_places: List<Span> = [],  // Where each row of `fit_table` is written.
   sizes: List<RingSize> = [],
+  tiles: List<Tile> = [],
 }
 
 pub data RingSize { name: Word, dimensions: fit.Dimensions }
+
+pub data Tile {
+  name: Word,
+  rings: List<Ring> = [],
+  ring_positions: Map<Text, Size> = Map(),  // Finds one of `rings` by its name.
+  links: List<Link> = [],
+}
+
+// `size` is a position in the chart's sizes.
+pub data Ring { name: Word, size: Size }
+
+// Links the tile's own ring at position `from` with the ring named `to`, in the cell that lies in
+// `direction`. Which tile is in that cell isn't known until the piece is laid out.
+pub data Link { from: Size, direction: Direction, to: Text, at: Span }
+
+// North is the top of the piece. `here` is the tile itself.
+pub table Direction | down: Int | right: Int {
+  here              | 0         | 0
+  north             | -1        | 0
+  northeast         | -1        | 1
+  east              | 0         | 1
+  southeast         | 1         | 1
+  south             | 1         | 0
+  southwest         | 1         | -1
+  west              | 0         | -1
+  northwest         | -1        | -1
+}

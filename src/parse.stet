@@ -1,7 +1,7 @@
 // Turns a chart's text into a Chart, and fails with its first Mistake. README.md has the notation.
-import ./chart { Chart, RingSize }
+import ./chart { Chart, Direction, Link, Ring, RingSize, Tile }
 import ./fit
-import ./mistakes { Mistake, Note }
+import ./mistakes { Mistake, Note, Span }
 import ./words { Line, Word }
 
 // The names of one kind of thing, each with its position among the things of that kind.
@@ -19,13 +19,24 @@ fn Names.define(edit self, name: Word) {
   @known[name.text] = (@known.size, name)
 }
 
-type Parser { chart: Chart = Chart {}, sizes: Names = Names { kind: "size" } }
+fn Names.find(self, name: Word) -> Size {
+  (position, _) = @known.get(name.text)
+    else fail Mistake { at: name.at, message: "no {@kind} named `{name.text}` is defined above" }
+  position
+}
+
+type Parser {
+  lines: [Str],
+  next: Size = 0,
+  chart: Chart = Chart {},
+  sizes: Names = Names { kind: "size" },
+  tiles: Names = Names { kind: "tile" },
+}
 
 pub fn parse(lines: [Str]) -> Chart {
-  var parser = Parser {}
-  for number, text in lines {
-    var line = Line(number, text)
-    if line.is_done() { continue }
+  var parser = Parser { lines }
+  loop {
+    var line = parser.next_line() else break
     parser.statement(edit line)
     line.finish()
   }
@@ -34,12 +45,30 @@ pub fn parse(lines: [Str]) -> Chart {
   take parser.chart
 }
 
+// Returns the next line that has any words.
+fn Parser.next_line(edit self) -> Line? {
+  loop {
+    line = Line(@next, try @lines.get(@next))
+    @next += 1
+    if not line.is_done() { return line }
+  }
+}
+
+// Returns the next line of the block that's called `name`, or none at its `end`.
+fn Parser.next_in_block(edit self, name: Word) -> Line? {
+  var line = @next_line() else fail Mistake { at: name.at, message: "`{name.text}` has no `end`" }
+  if not line.eat("end") { return line }
+  line.finish()
+  none
+}
+
 fn Parser.statement(edit self, edit line: Line) {
-  wanted = "`ratio` or `size`"
+  wanted = "`ratio`, `size` or `tile`"
   keyword = line.word(wanted)
   match keyword.text {
     "ratio" => @fit_row(edit line, keyword)
     "size" => @ring_size(edit line)
+    "tile" => @tile(edit line)
     else => fail keyword.is_not(wanted)
   }
 }
@@ -52,7 +81,7 @@ fn Parser.fit_row(edit self, edit line: Line, keyword: Word) {
   count = line.word(wanted)
   holds = count.whole_number() else fail count.is_not(wanted)
   @chart.fit_table.push(fit.Row { ratio, holds })
-  @chart.fit_places.push(mistakes.Span { ..keyword.at, end: count.at.end })
+  @chart.fit_places.push(Span { ..keyword.at, end: count.at.end })
 }
 
 // size steel wire 1.2 inner 4.8
@@ -64,6 +93,83 @@ fn Parser.ring_size(edit self, edit line: Line) {
   line.keyword("inner")
   inner = line.measure("the inner diameter")
   @chart.sizes.push(RingSize { name, dimensions: fit.Dimensions { wire, inner } })
+}
+
+// tile NAME, and the lines up to its `end`
+fn Parser.tile(edit self, edit heading: Line) {
+  name = heading.name("a name for the tile")
+  heading.finish()
+  var tile = Tile { name }, rings = Names { kind: "ring" }
+  loop {
+    var line = @next_in_block(name) else break
+    wanted = "`ring`, `link` or `end`"
+    keyword = line.word(wanted)
+    match keyword.text {
+      "ring" => @add_rings(edit line, edit tile, edit rings)
+      "link" => add_links(edit line, edit tile, rings)
+      else => fail keyword.is_not(wanted)
+    }
+
+    line.finish()
+  }
+
+  if tile.rings.is_empty() {
+    fail Mistake { at: name.at, message: "`{name.text}` is empty" }
+  }
+
+  @tiles.define(name)
+  @chart.tiles.push(tile)
+}
+
+// Reads one ring's name or more, and the colon after them.
+fn ring_names(edit line: Line) -> List<Word> {
+  var names: List<Word> = [line.name("a ring's name")]
+  while not line.eat(":") { names.push(line.name("`:` or another ring's name")) }
+  names
+}
+
+// ring a b: steel
+fn Parser.add_rings(self, edit line: Line, edit tile: Tile, edit rings: Names) {
+  names = ring_names(edit line)
+  size = @sizes.find(line.name("a size's name"))
+  for name in names {
+    rings.define(name)
+    tile.ring_positions[name.text] = tile.rings.size
+    tile.rings.push(Ring { name, size })
+  }
+}
+
+// link a b: c east.d
+fn add_links(edit line: Line, edit tile: Tile, rings: Names) {
+  sources = ring_names(edit line).map(name => rings.find(name))
+  loop {
+    target = line.word(wanted_target)
+    (direction, to) = split_target(target)
+    if direction is :here and sources.has(rings.find(target)) {
+      fail Mistake { at: target.at, message: "`{to}` can't go through itself" }
+    }
+
+    for from in sources { tile.links.push(Link { from, direction, to, at: target.at }) }
+    if line.is_done() { return }
+  }
+}
+
+const wanted_target = "a ring to link with, such as `a` or `east.a`"
+
+fn split_target(target: Word) -> (Direction, Text) {
+  (first, after_dot) = target.text.cut('.')
+  name = after_dot else first
+  if not words.is_name(name) { fail target.is_not(wanted_target) }
+  if after_dot is none { return (:here, name) }
+  if Direction.from_name(first) is some(direction) and direction is not :here {
+    return (direction, name)
+  }
+
+  directions = Direction.all.filter(each => each is not :here).map(each => each.name).join(", ")
+  fail Mistake {
+    at: Span { ..target.at, end: target.at.start + first.size },
+    message: "expected a direction before the dot: one of {directions}",
+  }
 }
 
 // A ring between two rows gets the lower one, which is only safe if the counts never fall.

@@ -33,3 +33,44 @@ test "mistakes in sizes" {
   expect complaint("ratio 3 holds 4;size s wire 1 inner 2.999")
     == "2:6: error: `s` has an aspect ratio of 2.99, and no `ratio` line is that low"
 }
+
+// These are lines 1 and 2.
+const start = "ratio 3 holds 4;size s wire 1 inner 3;"
+
+test "each ring before the colon is linked with each one after it" {
+  tile = parse("{start}tile t;ring a b c: s;link a b: c southwest.z;end".split(';').list()).tiles[0]
+  expect tile.rings.map(ring => ring.name.text) == ["a", "b", "c"]
+  expect tile.links.map(link => "{link.from} {link.direction.name} {link.to}")
+    == ["0 here c", "1 here c", "0 southwest z", "1 southwest z"]
+}
+
+test "mistakes in a tile's outline" {
+  expect complaint("{start}tile t;ring a: s") == "3:6: error: `t` has no `end`"
+  expect complaint("{start}tile t;end") == "3:6: error: `t` is empty"
+  expect complaint("{start}tile t;ring a: s;end t")
+    == "5:5: error: expected the end of the line, but found `t`"
+  expect complaint("{start}tile t;ring a: s;end;tile t;ring a: s;end")
+    == "6:6: error: there's already a tile named `t`"
+}
+
+fn tile_complaint(line: Str) -> Text { complaint("{start}tile t;ring a b: s;{line};end") }
+
+test "mistakes in rings" {
+  expect tile_complaint("ring c: gold") == "5:9: error: no size named `gold` is defined above"
+  expect tile_complaint("ring c a: s") == "5:8: error: there's already a ring named `a`"
+  expect tile_complaint("ring c s") == "5:9: error: expected `:` or another ring's name"
+  expect tile_complaint("ring c, d: s") == "5:6: error: expected a ring's name, but found `c,`"
+}
+
+test "mistakes in links" {
+  expect tile_complaint("link c: a") == "5:6: error: no ring named `c` is defined above"
+  expect tile_complaint("link a: c") == "5:9: error: no ring named `c` is defined above"
+  expect tile_complaint("link a b: b") == "5:11: error: `b` can't go through itself"
+  expect tile_complaint("link a: east.a") == "accepted"
+  expect tile_complaint("link a:") == "5:8: error: expected {wanted_target}"
+  expect tile_complaint("link a: east.")
+    == "5:9: error: expected {wanted_target}, but found `east.`"
+  expect tile_complaint("link a: {each("up", "here", "")}.b")
+    == "5:9: error: expected a direction before the dot: one of north, northeast, east, "
+      + "southeast, south, southwest, west, northwest"
+}
