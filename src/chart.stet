@@ -8,15 +8,19 @@ pub data Chart {
   fit_places: List<Span> = [],  // Where each row of `fit_table` is written.
   sizes: List<RingSize> = [],
   tiles: List<Tile> = [],
+  pieces: List<Piece> = [],
 }
 
 pub data RingSize { name: Word, dimensions: fit.Dimensions }
 
+// A tile has either rings and links, and then it fills one cell of a piece, or rows of other tiles.
+// Those come before it in the chart, so no tile contains itself.
 pub data Tile {
   name: Word,
   rings: List<Ring> = [],
   ring_positions: Map<Text, Size> = Map(),  // Finds one of `rings` by its name.
   links: List<Link> = [],
+  rows: List<Row> = [],
 }
 
 // `size` is a position in the chart's sizes.
@@ -38,3 +42,17 @@ pub table Direction | down: Int | right: Int {
   west              | 0         | -1
   northwest         | -1        | -1
 }
+
+pub data Piece { name: Word, rows: List<Row> = [] }
+
+// Tiles side by side, from west to east. The whole row is repeated `count` times, going south.
+pub data Row { count: Count, runs: List<Run>, at: Span }
+
+// Copies of one tile, side by side. `tile` is a position in the chart's tiles.
+pub data Run { tile: Size, count: Count, at: Span }
+
+pub type Repeats = Int where it >= 1
+
+// A piece can leave a count for the person who makes it to choose.
+pub type Count = fixed(Repeats) | chosen(Dimension, Span)
+pub type Dimension = width | height

@@ -1,5 +1,7 @@
 // Turns a chart's text into a Chart, and fails with its first Mistake. README.md has the notation.
-import ./chart { Chart, Direction, Link, Ring, RingSize, Tile }
+import ./chart {
+  Chart, Count, Dimension, Direction, Link, Piece, Repeats, Ring, RingSize, Row, Run, Tile,
+}
 import ./fit
 import ./mistakes { Mistake, Note, Span }
 import ./words { Line, Word }
@@ -31,6 +33,7 @@ type Parser {
   chart: Chart = Chart {},
   sizes: Names = Names { kind: "size" },
   tiles: Names = Names { kind: "tile" },
+  pieces: Names = Names { kind: "piece" },
 }
 
 pub fn parse(lines: [Str]) -> Chart {
@@ -62,13 +65,16 @@ fn Parser.next_in_block(edit self, name: Word) -> Line? {
   none
 }
 
+fn empty_block(name: Word) -> Mistake { Mistake { at: name.at, message: "`{name.text}` is empty" } }
+
 fn Parser.statement(edit self, edit line: Line) {
-  wanted = "`ratio`, `size` or `tile`"
+  wanted = "`ratio`, `size`, `tile` or `piece`"
   keyword = line.word(wanted)
   match keyword.text {
     "ratio" => @fit_row(edit line, keyword)
     "size" => @ring_size(edit line)
     "tile" => @tile(edit line)
+    "piece" => @piece(edit line)
     else => fail keyword.is_not(wanted)
   }
 }
@@ -102,20 +108,22 @@ fn Parser.tile(edit self, edit heading: Line) {
   var tile = Tile { name }, rings = Names { kind: "ring" }
   loop {
     var line = @next_in_block(name) else break
-    wanted = "`ring`, `link` or `end`"
+    wanted = "`ring`, `link`, `row` or `end`"
     keyword = line.word(wanted)
     match keyword.text {
       "ring" => @add_rings(edit line, edit tile, edit rings)
       "link" => add_links(edit line, edit tile, rings)
+      "row" => tile.rows.push(@row(edit line, keyword, :tile))
       else => fail keyword.is_not(wanted)
     }
 
     line.finish()
+    if not tile.rings.is_empty() and not tile.rows.is_empty() {
+      fail Mistake { at: keyword.at, message: "a tile has either rings or rows of tiles, not both" }
+    }
   }
 
-  if tile.rings.is_empty() {
-    fail Mistake { at: name.at, message: "`{name.text}` is empty" }
-  }
+  if tile.rings.is_empty() and tile.rows.is_empty() { fail empty_block(name) }
 
   @tiles.define(name)
   @chart.tiles.push(tile)
@@ -170,6 +178,55 @@ fn split_target(target: Word) -> (Direction, Text) {
     at: Span { ..target.at, end: target.at.start + first.size },
     message: "expected a direction before the dot: one of {directions}",
   }
+}
+
+// piece NAME, and the lines up to its `end`
+fn Parser.piece(edit self, edit heading: Line) {
+  name = heading.name("a name for the piece")
+  heading.finish()
+  @pieces.define(name)
+  var piece = Piece { name }
+  loop {
+    var line = @next_in_block(name) else break
+    wanted = "`row` or `end`"
+    keyword = line.word(wanted)
+    if keyword.text != "row" { fail keyword.is_not(wanted) }
+    piece.rows.push(@row(edit line, keyword, :piece))
+  }
+
+  if piece.rows.is_empty() { fail empty_block(name) }
+  @chart.pieces.push(piece)
+}
+
+type Block = tile | piece
+
+// row*height edge middle*width edge
+fn Parser.row(self, edit line: Line, keyword: Word, block: Block) -> Row {
+  var row = Row { count: repeat_count(edit line, block), runs: [], at: keyword.at }
+  loop {
+    name = line.name("a tile's name")
+    tile = @tiles.find(name)
+    row.runs.push(Run { tile, count: repeat_count(edit line, block), at: name.at })
+    if line.is_done() { return row }
+  }
+}
+
+// Reads `*3`, `*width` or `*height`, or else nothing, which means once.
+fn repeat_count(edit line: Line, block: Block) -> Count {
+  if not line.eat("*") { return :fixed(1) }
+  wanted = match block {
+    :tile => "a count of 1 or more"
+    :piece => "`width`, `height` or a count of 1 or more"
+  }
+
+  word = line.word(wanted)
+  if Dimension.from_name(word.text) is some(dimension) {
+    if block is :piece { return :chosen(dimension, word.at) }
+    fail Mistake { at: word.at, message: "only a piece can repeat by `{word.text}`" }
+  }
+
+  number = word.whole_number() else fail word.is_not(wanted)
+  :fixed(Repeats.of(number) else fail word.is_not(wanted))
 }
 
 // A ring between two rows gets the lower one, which is only safe if the counts never fall.

@@ -74,3 +74,32 @@ test "mistakes in links" {
     == "5:9: error: expected a direction before the dot: one of north, northeast, east, "
       + "southeast, south, southwest, west, northwest"
 }
+
+// These are lines 1 to 5.
+const one_tile = "{start}tile t;ring a: s;end;"
+
+test "a row and each tile in it may be repeated" {
+  chart = parse("{one_tile}tile u;row*2 t;end;piece p;row*height t u * 3;end".split(';').list())
+  expect chart.tiles[1].rows[0].count == :fixed(2)
+  row = chart.pieces[0].rows[0]
+  expect row.count is :chosen(:height, _)
+  expect row.runs.map(run => (Int(run.tile), run.count)) == [(0, :fixed(1)), (1, :fixed(3))]
+}
+
+test "mistakes in nested tiles" {
+  expect complaint("{one_tile}tile u;row u;end") == "7:5: error: no tile named `u` is defined above"
+  expect complaint("{one_tile}tile u;row t*width;end")
+    == "7:7: error: only a piece can repeat by `width`"
+  expect complaint("{one_tile}tile u;row t;ring a: s;end")
+    == "8:1: error: a tile has either rings or rows of tiles, not both"
+}
+
+test "mistakes in pieces" {
+  expect complaint("{one_tile}piece p;end") == "6:7: error: `p` is empty"
+  expect complaint("{one_tile}piece p;row*2;end") == "7:6: error: expected a tile's name"
+  expect complaint("{one_tile}piece p;row t;end;piece p;row t;end")
+    == "9:7: error: there's already a piece named `p`"
+  count = each("0", "-1", "1.5", "wide", "99999999999999999999")
+  expect complaint("{one_tile}piece p;row t*{count};end")
+    == "7:7: error: expected `width`, `height` or a count of 1 or more, but found `{count}`"
+}
