@@ -1,0 +1,45 @@
+import ./parse
+
+// These are lines 1 to 8. A semicolon stands for a line break.
+const two_tiles = "ratio 3 holds 4;size s wire 1 inner 3;tile a;ring r: s;end;tile b;ring r: s;end;"
+
+// Returns the tile in each cell, a row at a time, or else the mistake's line and message.
+fn picture(rest: Str, choice: Choice = Choice {}) -> Text {
+  chart = parse.parse("{two_tiles}{rest}".split(';').list())
+  laid = lay_out(chart, chart.pieces[0], choice) catch e { return "{e.at.line + 1}: {e.message}" }
+  names = laid.tiles.map(tile => chart.tiles[tile].name.text)
+  names.chunks(laid.width).map(row => row.join("")).join(" ")
+}
+
+test "the chosen size repeats the middle, and not the hem or the edges" {
+  hemmed = "piece p;row b b*width b;row*height b a*width b;end"
+  expect picture(hemmed, Choice { width: 3, height: 2 }) == "bbbbb baaab baaab"
+  expect picture(hemmed, Choice { width: 3 }) == "11: this piece needs --height"
+  expect picture(hemmed, Choice { height: 3 }) == "10: this piece needs --width"
+}
+
+test "nested tiles of different shapes fit together" {
+  tiles = "tile check;row a b;row b a;end;tile post;row*2 b;end;"
+    + "tile panel;row check post;row a*3;end;"
+  expect picture("{tiles}piece p;row*2 panel*2;row post*2 check*2;end")
+    == "abbabb babbab aaaaaa abbabb babbab aaaaaa bbabab bbbaba"
+}
+
+test "tiles that don't make a rectangle are refused, even if the piece doesn't use them" {
+  expect picture("piece p;row a*2;row b*3;end")
+    == "11: this row is 3 cells wide, so it doesn't line up with the first"
+  expect picture("tile post;row*2 b;end;tile bad;row post a;end;piece p;row a;end")
+    == "13: this tile is 1 cell high, so it doesn't line up with its row"
+}
+
+test "a size that can't be counted is refused" {
+  huge = each(Int.max_value(), 1 << 32)
+  expect picture("piece p;row*height a*width;end", Choice { width: huge, height: huge })
+    == "10: this repeats to more cells than a computer can hold"
+}
+
+test "tiles can be nested very deeply" {
+  var tiles = "tile t0;row a b;end;"
+  for depth in 1..=5_000 { tiles.add("tile t{depth};row t{depth - 1};end;") }
+  expect picture("{tiles}piece p;row t5000;end") == "ab"
+}
