@@ -1,0 +1,109 @@
+// Every ring of a piece, and the links between them.
+import ./chart { Chart, Link, Ring, Tile }
+import ./grid { Grid }
+import ./links { Links }
+import ./mistakes { Mistake, Note }
+
+// One ring of the piece: the copy in `cell` of the ring at `position` in that cell's tile.
+pub data Placed { cell: Size, position: Size }
+
+// Rings are numbered cell by cell, and within a cell in the order that its tile lists them.
+pub type Fabric {
+  pub readonly chart: Chart,
+  pub readonly grid: Grid,
+  pub readonly rings: List<Placed>,
+  first_rings: List<Size>,  // The number of each cell's first ring.
+}
+
+pub fn Fabric.new(take chart: Chart, take grid: Grid) -> Fabric {
+  var rings = List<Placed>(), first_rings = List<Size>()
+  for cell, tile in grid.tiles {
+    first_rings.push(rings.size)
+    for position in 0..chart.tiles[tile].rings.size { rings.push(Placed { cell, position }) }
+  }
+
+  Fabric { chart, grid, rings, first_rings }
+}
+
+pub fn Fabric.tile(self, cell: Size) -> read Tile { @chart.tiles[@grid.tiles[cell]] }
+
+// Returns what the chart says about a ring.
+pub fn Fabric.ring(self, ring: Size) -> read Ring {
+  @tile(@rings[ring].cell).rings[@rings[ring].position]
+}
+
+// Names a ring for the maker, as in r2c5.a.
+pub fn Fabric.label(self, ring: Size) -> Text {
+  "{@grid.label(@rings[ring].cell)}.{@ring(ring).name.text}"
+}
+
+// What becomes of one cell's copy of a link.
+pub type Landing =
+  | joins(Size, Size)  // The numbers of the two rings.
+  | unmet(Size)        // The cell next door, which has no ring of that name.
+  | border
+
+pub fn Fabric.landing(self, cell: Size, link: Link) -> Landing {
+  claim (result is :border) == (@grid.neighbor(cell, link.direction) is none)
+
+  next = @grid.neighbor(cell, link.direction) else return :border
+  position = @tile(next).ring_positions.get(link.to) else return :unmet(next)
+  :joins(@first_rings[cell] + link.from, @first_rings[next] + position)
+}
+
+// Makes every link that meets its ring, and no others.
+pub fn Fabric.link_up(self) -> Links {
+  claim result.partners.size == @rings.size
+  claim every cell in 0..@grid.tiles.size {
+    every link in @tile(cell).links {
+      if @landing(cell, link) is :joins(a, b) { result.joins(a, b) }
+    }
+  }
+
+  claim every a: Size, b: Size {
+    if result.joins(a, b) {
+      any cell in 0..@grid.tiles.size {
+        any link in @tile(cell).links {
+          @landing(cell, link) is :joins(x, y) and ((x == a and y == b) or (x == b and y == a))
+        }
+      }
+    }
+  }
+
+  var made = Links(@rings.size)
+  for cell in 0..@grid.tiles.size {
+    for link in @tile(cell).links {
+      if @landing(cell, link) is :joins(a, b) { made.add(a, b) }
+    }
+  }
+
+  made
+}
+
+// Reports each link of the chart once for each tile that it fails to meet, at the first such cell.
+pub fn Fabric.unmet_links(self) -> List<Mistake> {
+  claim result.is_empty() == every cell in 0..@grid.tiles.size {
+    every link in @tile(cell).links { @landing(cell, link) is not :unmet(_) }
+  }
+
+  var found = Map<(mistakes.Span, Size), Mistake>()
+  for cell in 0..@grid.tiles.size {
+    for link in @tile(cell).links {
+      :unmet(next) = @landing(cell, link) else continue
+      key = (link.at, @grid.tiles[next])
+      if not found.has(key) { found[key] = @unmet_mistake(cell, link, next) }
+    }
+  }
+
+  found.values()
+}
+
+fn Fabric.unmet_mistake(self, cell: Size, link: Link, next: Size) -> Mistake {
+  next_tile = @tile(next).name
+  Mistake {
+    at: link.at,
+    message: "{@label(@first_rings[cell] + link.from)} links {link.direction.name} to "
+      + "`{link.to}`, but {@grid.label(next)} has no ring of that name",
+    notes: [Note { at: next_tile.at, message: "{@grid.label(next)} is a copy of this tile" }],
+  }
+}
