@@ -1,0 +1,61 @@
+// Finds rings that have more rings through them than the author's table allows.
+import ./chart { RingSize }
+import ./fabric { Fabric }
+import ./fit
+import ./links { Links }
+import ./mistakes { Mistake, Note }
+
+fn size_of(fabric: Fabric, ring: Size) -> read RingSize {
+  fabric.chart.sizes[fabric.ring(ring).size]
+}
+
+fn fit_row(fabric: Fabric, ring: Size) -> Size {
+  fit.find_row(fabric.chart.fit_table, size_of(fabric, ring).dimensions)
+    else panic("the parser refuses a size that's below the table")
+}
+
+pub fn capacity(fabric: Fabric, ring: Size) -> Size {
+  // No ring is given the room of a higher aspect ratio than its own.
+  claim any row in fabric.chart.fit_table {
+    fit.reaches(size_of(fabric, ring).dimensions, row.ratio) and result == row.holds
+  }
+
+  fabric.chart.fit_table[fit_row(fabric, ring)].holds
+}
+
+// Reports each ring of the chart once, at its fullest copy, which is the one to choose a size for.
+pub fn overfull_rings(fabric: Fabric, links: Links) -> List<Mistake> {
+  claim result.is_empty()
+    == every ring, others in links.partners { others.size <= capacity(fabric, ring) }
+
+  var fullest = Map<mistakes.Span, Size>()
+  for ring, others in links.partners {
+    invariant fullest.is_empty()
+      == every done in 0..ring { links.partners[done].size <= capacity(fabric, done) }
+
+    if others.size <= capacity(fabric, ring) { continue }
+    edit worst = fullest.get_or_insert(fabric.ring(ring).name.at, ring)
+    if others.size > links.partners[worst].size { worst = ring }
+  }
+
+  var found = List<Mistake>()
+  for ring in fullest.values() { found.push(overfull(fabric, ring, links.partners[ring])) }
+  found
+}
+
+fn overfull(fabric: Fabric, ring: Size, others: [Size]) -> Mistake {
+  size = size_of(fabric, ring)
+  names = others.sorted().map(other => fabric.label(other)).join(", ")
+  Mistake {
+    at: fabric.ring(ring).name.at,
+    message: "{fabric.label(ring)} is overfull: it holds {capacity(fabric, ring).with_noun("ring")}"
+      + ", but is linked with {others.size}: {names}",
+    notes: [
+      Note {
+        at: fabric.chart.fit_places[fit_row(fabric, ring)],
+        message: "`{size.name.text}` has an aspect ratio of {size.dimensions.ratio_text()}, so "
+          + "this row applies",
+      },
+    ],
+  }
+}
