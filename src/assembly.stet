@@ -1,0 +1,106 @@
+// Chooses the order in which the rings are added, and what each one goes through.
+import ./links { Links }
+
+pub data Step { ring: Size, through: List<Size> }
+
+spec fn times_linked(steps: [Step], a: Size, b: Size) -> Int {
+  steps.sum(step => times_through(step, a, b) + times_through(step, b, a))
+}
+
+spec fn times_through(step: Step, ring: Size, other: Size) -> Int {
+  if step.ring == ring { step.through.count_of(other) } else { 0 }
+}
+
+pub fn plan(links: Links) -> List<Step> {
+  // Each ring is added once.
+  claim result.size == links.partners.size
+  claim every ring in 0..links.partners.size { result.map(step => step.ring).count_of(ring) == 1 }
+
+  // Each link is made once, and no other is made.
+  claim every a: Size, b: Size { times_linked(result, a, b) == Int(links.joins(a, b)) }
+
+  // A ring only goes through rings that are there already.
+  claim every at, step in result {
+    every other in step.through { result[..at].any(earlier => earlier.ring == other) }
+  }
+
+  order = choose_order(links)
+  var steps = List<Step>(), is_added = List.filled(links.partners.size, false)
+  for at, ring in order {
+    invariant steps.map(step => step.ring) == order[..at]
+    invariant every each, added in is_added { added == order[..at].has(each) }
+    invariant every a: Size, b: Size {
+      times_linked(steps, a, b) == Int(links.joins(a, b) and is_added[a] and is_added[b])
+    }
+
+    invariant every done, step in steps {
+      every other in step.through { order[..done].has(other) }
+    }
+
+    prove order == order[..at] + [ring] + order[at + 1..]
+    prove order.count_of(ring) == order[..at].count_of(ring) + order[at..].count_of(ring)
+    prove order[at..].has(ring)
+    prove order[..at].count_of(ring) == 0
+    prove not is_added[ring]
+    step = Step { ring, through: already_there(links, ring, is_added) }
+    spec before = steps
+    spec added = step
+    steps.push(step)
+    prove every a: Size, b: Size {
+      times_linked(steps, a, b)
+        == times_linked(before, a, b) + times_through(added, a, b) + times_through(added, b, a)
+    }
+
+    prove every other: Size { links.joins(ring, other) == links.joins(other, ring) }
+    is_added[ring] = true
+  }
+
+  steps
+}
+
+fn already_there(links: Links, ring: Size, is_added: [Bool]) -> List<Size> {
+  require is_added.size == links.partners.size
+  claim every other: Size {
+    result.count_of(other) == Int(links.joins(ring, other) and is_added[other])
+  }
+
+  links.partners[ring].filter(other => is_added[other]).sorted()
+}
+
+// Always adds the first ring in reading order that goes through the work so far. So the work grows
+// row by row, and a ring is only left loose if it starts a separate part.
+fn choose_order(links: Links) -> List<Size> {
+  claim result.size == links.partners.size
+  claim every ring in result { ring < links.partners.size }
+  claim every ring in 0..links.partners.size { result.count_of(ring) == 1 }
+
+  var order = List<Size>(), is_added = List.filled(links.partners.size, false)
+  var within_reach = Heap<Size>()
+  for start in 0..links.partners.size {
+    invariant every ring in 0..start { is_added[ring] }
+    invariant order.size == is_added.count(added => added)
+    invariant every each, added in is_added { order.count_of(each) == Int(added) }
+
+    var ring: Size = start
+    loop {
+      invariant is_added[start] or ring == start
+      invariant order.size == is_added.count(added => added)
+      invariant every each, added in is_added { order.count_of(each) == Int(added) }
+
+      if not is_added[ring] {
+        is_added[ring] = true
+        order.push(ring)
+        for other in links.partners[ring] {
+          if not is_added[other] { within_reach.push(other, (a, b) => a < b) }
+        }
+      }
+
+      ring = within_reach.pop((a, b) => a < b) else break
+    }
+  }
+
+  order
+}
+
+// Counts the parts that aren't linked to each other.
+pub fn part_count(steps: [Step]) -> Size { steps.count(step => step.through.is_empty()) }

@@ -1,0 +1,34 @@
+import graph
+
+fn linked(ring_count: Size, pairs: [(Int, Int)]) -> Links {
+  var links = Links(ring_count)
+  for (a, b) in pairs { links.add(a, b) }
+  links
+}
+
+fn outline(steps: [Step]) -> Text { steps.map(step => "{step.ring}{step.through}").join(" ") }
+
+test "a loop is closed by its last ring" {
+  expect outline(plan(linked(4, [(3, 0), (0, 1), (1, 2), (2, 3)]))) == "0[] 1[0] 2[1] 3[0, 2]"
+}
+
+test "a ring waits until there's something for it to go through" {
+  expect outline(plan(linked(4, [(0, 3), (1, 3), (1, 2)]))) == "0[] 3[0] 1[3] 2[1]"
+}
+
+test "one part is finished before the next is started" {
+  expect outline(plan(linked(5, [(0, 2), (1, 4)]))) == "0[] 2[0] 1[] 4[1] 3[]"
+}
+
+type Number = Int where 0 <= it < 8
+
+test "only the first ring of each part is loose" (pairs: List<(Number, Number)>) {
+  var links = Links(8), parts = graph.UnionFind.new(), expected = 8
+  for (a, b) in pairs {
+    if a == b { continue }
+    links.add(a, b)
+    if parts.union(a, b) { expected -= 1 }
+  }
+
+  expect part_count(plan(links)) == expected
+}
