@@ -36,6 +36,12 @@ type Parser {
   pieces: Names = Names { kind: "piece" },
 }
 
+// Even an empty chart has a line, for its mistake to point at.
+pub fn split_lines(text: Str) -> List<Str> {
+  lines = text.trim_prefix("\u{feff}").lines()
+  if lines.is_empty() { [""] } else { lines }
+}
+
 pub fn parse(lines: [Str]) -> Chart {
   var parser = Parser { lines }
   loop {
