@@ -12,3 +12,8 @@ end
 piece sheet
   row*height pair*width
 end
+
+piece sleeve
+  row*height pair*width
+  join east west
+end

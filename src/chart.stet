@@ -43,7 +43,11 @@ pub table Direction | down: Int | right: Int {
   northwest         | -1        | -1
 }
 
-pub data Piece { name: Word, rows: List<Row> = [] }
+pub data Piece { name: Word, rows: List<Row> = [], seams: Seams = Seams {} }
+
+// Which opposite edges are joined. One pair makes a tube, and both make a tube that's closed in a
+// loop.
+pub data Seams { east_west: Bool = false, north_south: Bool = false }
 
 // Tiles side by side, from west to east. The whole row is repeated `count` times, going south.
 pub data Row { count: Count, runs: List<Run>, at: Span }

@@ -42,3 +42,8 @@ test "the edge of a nested tile is no border" {
   expect summaries(fabric_of("{nested}piece p;row pair*2;end").unmet_links())
     == ["8: r1c2.a links east to `a`, but r1c3 has no ring of that name"]
 }
+
+test "a seam is no border" {
+  expect summaries(fabric_of("{two_tiles}piece p;row u t;join east west;end").unmet_links())
+    == ["8: r1c2.a links east to `a`, but r1c1 has no ring of that name"]
+}

@@ -1,19 +1,32 @@
 // A piece that's laid out: a rectangle of cells, each with one tile of rings.
-import ./chart { Direction }
+import ./chart { Direction, Seams }
 
 // Cells are numbered in reading order, and `tiles` has each one's position in the chart's tiles.
-pub data Grid { width: Size, height: Size, tiles: List<Size> } where width >= 1, height >= 1
+pub data Grid { width: Size, height: Size, tiles: List<Size>, seams: Seams = Seams {} }
+  where width >= 1, height >= 1
 
 // Returns the cell next door, or none at the piece's outer border.
 pub fn Grid.neighbor(self, cell: Size, direction: Direction) -> Size? {
-  row = try step(cell / @width, direction.down, @height)
-  column = try step(cell % @width, direction.right, @width)
-  row * @width + column
+  require cell < @width * @height
+  spec row = cell / @width + direction.down
+  spec column = cell % @width + direction.right
+
+  // Only an edge that isn't joined is a border.
+  claim (result is none)
+    == ((not @seams.north_south and not 0 <= row < @height)
+      or (not @seams.east_west and not 0 <= column < @width))
+  claim if result is some(next) {
+    next == row.floor_mod(@height) * @width + column.floor_mod(@width)
+  }
+
+  next_row = try step(cell / @width, direction.down, @height, @seams.north_south)
+  next_column = try step(cell % @width, direction.right, @width, @seams.east_west)
+  next_row * @width + next_column
 }
 
-fn step(from: Size, distance: Int, length: Size) -> Size? {
+fn step(from: Size, distance: Int, length: Size, is_joined: Bool) -> Size? {
   to = from + distance
-  if 0 <= to < length { to } else { none }
+  if 0 <= to < length { to } else if is_joined { to.floor_mod(length) } else { none }
 }
 
 // Names a cell by its row and column, which count from 1, as in r2c5.

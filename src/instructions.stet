@@ -6,6 +6,7 @@ import ./layout
 import ./links { Links }
 import ./mistakes { Mistake }
 import ./overfill
+import ./tube
 
 // Only `work_out` makes these, so a piece that failed a check can't be printed.
 pub type Instructions {
@@ -22,8 +23,9 @@ pub fn work_out(chart: Chart, piece: Piece, choice: layout.Choice) -> Instructio
   claim if succeeds {
     every cell in 0..result.fabric.grid.tiles.size {
       every link in result.fabric.tile(cell).links {
-        result.fabric.grid.neighbor(cell, link.direction) is none
-          or (result.fabric.landing(cell, link) is :joins(a, b) and result.links.joins(a, b))
+        if result.fabric.landing(cell, link) returns landing {
+          landing is :border or (landing is :joins(a, b) and result.links.joins(a, b))
+        }
       }
     }
   }
@@ -42,6 +44,7 @@ pub fn work_out(chart: Chart, piece: Piece, choice: layout.Choice) -> Instructio
 
   grid = layout.lay_out(chart, piece, choice) catch e { fail Refusal { mistakes: [e] } }
   fabric = Fabric(chart, grid)
+  tube.check_girth(fabric) catch e { fail Refusal { mistakes: [e] } }
   links = fabric.link_up()
   found = fabric.unmet_links() + overfill.overfull_rings(fabric, links)
   if not found.is_empty() {
@@ -54,12 +57,14 @@ pub fn work_out(chart: Chart, piece: Piece, choice: layout.Choice) -> Instructio
 
 // Counts the rings of each of the chart's sizes.
 pub fn Instructions.totals(self) -> List<Int> {
-  claim result.size == @fabric.chart.sizes.size
-  claim every size, total in result {
-    total == @steps.count(step => @fabric.ring(step.ring).size == size)
-  }
+  tally(@steps.map(step => @fabric.ring(step.ring).size), @fabric.chart.sizes.size)
+}
 
-  var totals = List.filled(@fabric.chart.sizes.size, 0)
-  for step in @steps { totals[@fabric.ring(step.ring).size] += 1 }
+fn tally(used: [Size], size_count: Size) -> List<Int> {
+  claim result.size == size_count
+  claim every size, total in result { total == used.count_of(size) }
+
+  var totals = List.filled(size_count, 0)
+  for size in used { totals[size] += 1 }
   totals
 }

@@ -53,7 +53,7 @@ pub fn lay_out(chart: Chart, piece: Piece, choice: Choice) -> Grid {
     }
   }
 
-  Grid { width, height, tiles }
+  Grid { width, height, tiles, seams: piece.seams }
 }
 
 // Fails unless the rows make a rectangle. `extents` has those of the tiles that they use.

@@ -8,7 +8,7 @@ fn with_tool(scene: fn()) {
 }
 
 const small_sheet = """
-  sheet: 2 rows by 2 columns
+  sheet: 2 rows by 2 columns, flat
   8 rings and 9 links
 
   Ring totals
@@ -30,6 +30,16 @@ const small_sheet = """
 test "a sheet of European 4-in-1" with scenarios {
   with_tool(() => {
     expect run_command("european --width 2 --height 2") == CommandResult { stdout: small_sheet }
+  })
+}
+
+test "a sleeve's last column goes through its first" with scenarios {
+  with_tool(() => {
+    lines =
+      run_command("european --piece sleeve --width 3 --height 1").stdout.lines().map(it => "{it}")
+    expect lines[..2] == ["sleeve: 1 row by 3 columns, joined east to west", "6 rings and 6 links"]
+    expect lines.last() == "6. r1c3.b (steel) through r1c1.a, r1c3.a"
+    expect run_command("european --piece sleeve --width 1 --height 1").exit_code == 1
   })
 }
 
@@ -62,7 +72,7 @@ const chains = """
 test "the first piece is made, and it says so if that falls apart" with scenarios {
   with_tool(() => {
     expect run_command("-", input: chains).stdout == """
-      apart: 1 row by 3 columns
+      apart: 1 row by 3 columns, flat
       3 rings and 1 link, in 2 separate parts
 
       Ring totals
@@ -113,7 +123,7 @@ test "mistakes on the command line" with scenarios {
       == CommandResult { exit_code: 2, stderr: "maille: \"x\": no such file or folder\n" }
     expect run_command("european --piece hat") == CommandResult {
       exit_code: 2,
-      stderr: "maille: the chart has no piece named `hat`, only: sheet\n",
+      stderr: "maille: the chart has no piece named `hat`, only: sheet, sleeve\n",
     }
 
     expect run_command("european --width 0 --height 1").exit_code == 2

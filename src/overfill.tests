@@ -32,3 +32,10 @@ test "a ring whose own tile has no links can be overfull" {
 test "a link that both neighbors state takes up room once" {
   expect complaints("tile t;ring a: tiny;link a: east.a west.a;end;piece p;row t*9;end").is_empty()
 }
+
+test "links across a seam count" {
+  strip = "tile t;ring a: tiny;link a: east.a;end;tile u;ring a b: tiny;link a: b east.a;end;"
+  expect complaints("{strip}piece p;row u t t;end").is_empty()
+  expect complaints("{strip}piece p;row u t t;join east west;end")
+    == ["11: r1c1.a is overfull: it holds 2 rings, but is linked with 3: r1c1.b, r1c2.a, r1c3.a"]
+}

@@ -1,6 +1,6 @@
 // Turns a chart's text into a Chart, and fails with its first Mistake. README.md has the notation.
 import ./chart {
-  Chart, Count, Dimension, Direction, Link, Piece, Repeats, Ring, RingSize, Row, Run, Tile,
+  Chart, Count, Dimension, Direction, Link, Piece, Repeats, Ring, RingSize, Row, Run, Seams, Tile,
 }
 import ./fit
 import ./mistakes { Mistake, Note, Span }
@@ -194,14 +194,34 @@ fn Parser.piece(edit self, edit heading: Line) {
   var piece = Piece { name }
   loop {
     var line = @next_in_block(name) else break
-    wanted = "`row` or `end`"
+    wanted = "`row`, `join` or `end`"
     keyword = line.word(wanted)
-    if keyword.text != "row" { fail keyword.is_not(wanted) }
-    piece.rows.push(@row(edit line, keyword, :piece))
+    match keyword.text {
+      "row" => piece.rows.push(@row(edit line, keyword, :piece))
+      "join" => add_seam(edit line, edit piece.seams)
+      else => fail keyword.is_not(wanted)
+    }
+
+    line.finish()
   }
 
   if piece.rows.is_empty() { fail empty_block(name) }
   @chart.pieces.push(piece)
+}
+
+// join east west
+fn add_seam(edit line: Line, edit seams: Seams) {
+  wanted = "`east west` or `north south`"
+  edge = line.word(wanted)
+  line.keyword(match edge.text {
+    "east" => "west"
+    "west" => "east"
+    "north" => "south"
+    "south" => "north"
+    else => fail edge.is_not(wanted)
+  })
+
+  if edge.text is "east" | "west" { seams.east_west = true } else { seams.north_south = true }
 }
 
 type Block = tile | piece

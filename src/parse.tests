@@ -103,3 +103,13 @@ test "mistakes in pieces" {
   expect complaint("{one_tile}piece p;row t*{count};end")
     == "7:7: error: expected `width`, `height` or a count of 1 or more, but found `{count}`"
 }
+
+test "a piece joins opposite edges" {
+  edges = each("east west", "west east", "north south", "south north")
+  seams = parse("{one_tile}piece p;join {edges};row t;end".split(';').list()).pieces[0].seams
+  expect seams == Seams { east_west: edges.contains("east"), north_south: edges.contains("north") }
+  expect complaint("{one_tile}piece p;join east north;end")
+    == "7:11: error: expected `west`, but found `north`"
+  expect complaint("{one_tile}piece p;join;end")
+    == "7:5: error: expected `east west` or `north south`"
+}

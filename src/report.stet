@@ -1,6 +1,7 @@
 // Writes a piece's instructions as text.
 import unicode
 import ./assembly
+import ./chart { Seams }
 import ./instructions { Instructions }
 
 // Passes the text to `add` a part at a time, since a large piece has millions of lines.
@@ -17,8 +18,17 @@ fn heading(made: Instructions) -> Text {
   link_count = made.steps.sum(step => Int(step.through.size))
   parts = assembly.part_count(made.steps)
   in_parts = if parts > 1 { ", in {parts.with_commas()} separate parts" } else { "" }
-  "{made.name}: {grid.height.with_noun("row")} by {grid.width.with_noun("column")}\n"
+  "{made.name}: {grid.height.with_noun("row")} by {grid.width.with_noun("column")}, {shape(grid.seams)}\n"
     + "{made.steps.size.with_noun("ring")} and {link_count.with_noun("link")}{in_parts}\n"
+}
+
+fn shape(seams: Seams) -> Str {
+  match (seams.east_west, seams.north_south) {
+    (false, false) => "flat"
+    (true, false) => "joined east to west"
+    (false, true) => "joined north to south"
+    (true, true) => "joined east to west and north to south"
+  }
 }
 
 fn totals_table(made: Instructions) -> Text {
