@@ -1,21 +1,35 @@
 // Unrolls a piece's repeats and nested tiles into a Grid.
-import ./chart { Chart, Count, Piece, Repeats, Row }
+import ./chart { Chart, Count, Dimension, Piece, Repeats, Row }
 import ./grid { Grid }
 import ./mistakes { Mistake, Note, Span }
 
 // The size that the maker asked for.
 pub data Choice { width: Repeats? = none, height: Repeats? = none }
 
+fn Choice.of(self, dimension: Dimension) -> Repeats? {
+  match dimension {
+    :width => @width
+    :height => @height
+  }
+}
+
 fn Choice.resolve(self, count: Count) -> Repeats {
   match count {
     :fixed(repeats) => repeats
-    :chosen(dimension, at) => {
-      chosen = match dimension {
-        :width => @width
-        :height => @height
-      }
+    :chosen(dimension, at) => @of(dimension)
+      else fail Mistake { at, message: "this piece needs --{dimension.name}" }
+  }
+}
 
-      chosen else fail Mistake { at, message: "this piece needs --{dimension.name}" }
+// To ignore a size would give the maker a different piece from the one they asked for.
+fn Choice.check_used(self, piece: Piece) {
+  counts = piece.rows.flat_map(row => row.runs.map(run => run.count) + [row.count])
+  for dimension in Dimension.all {
+    is_used = counts.any(count => count is :chosen(used, _) and used == dimension)
+    if is_used or @of(dimension) is none { continue }
+    fail Mistake {
+      at: piece.name.at,
+      message: "this piece has no `*{dimension.name}`, so it can't take --{dimension.name}",
     }
   }
 }
@@ -30,6 +44,7 @@ const max_cells = 1 << 48
 data Placement { tile: Size, cell: Size }
 
 pub fn lay_out(chart: Chart, piece: Piece, choice: Choice) -> Grid {
+  choice.check_used(piece)
   var extents = List<Extent>()
   for tile in chart.tiles {
     if tile.rows.is_empty() {

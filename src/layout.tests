@@ -43,3 +43,9 @@ test "tiles can be nested very deeply" {
   for depth in 1..=5_000 { tiles.add("tile t{depth};row t{depth - 1};end;") }
   expect picture("{tiles}piece p;row t5000;end") == "ab"
 }
+
+test "a size that the piece would ignore is refused" {
+  expect picture("piece p;row a*width;end", Choice { width: 2, height: 5 })
+    == "9: this piece has no `*height`, so it can't take --height"
+  expect picture("piece p;row*width a;end", Choice { width: 2 }) == "a a"
+}
