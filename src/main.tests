@@ -138,3 +138,19 @@ test "a reader that goes away ends the tool with 141" with scenarios {
     expect process.wait_for_exit(1m) == 141
   })
 }
+
+const bracelet: [u8] = embed "../examples/bracelet.maille"
+const japanese: [u8] = embed "../examples/japanese.maille"
+
+fn counts(chart: [u8], arguments: Str) -> Text {
+  "{run_command("- {arguments}", input: chart).stdout.lines()[1]}"
+}
+
+test "the examples have the rings and links that a count by hand gives" with scenarios {
+  with_tool(() => {
+    expect counts(bracelet, "--width 10") == "44 rings and 84 links"
+    expect counts(bracelet, "--piece bangle --width 10") == "40 rings and 80 links"
+    expect counts(japanese, "--width 2 --height 2") == "48 rings and 56 links"
+    expect counts(japanese, "--piece cuff") == "432 rings and 552 links"
+  })
+}
