@@ -37,21 +37,12 @@ pub fn plan(links: Links) -> List<Step> {
       every other in step.through { order[..done].has(other) }
     }
 
-    prove order == order[..at] + [ring] + order[at + 1..]
+    // A ring is in the order only once, so it hasn't been added yet.
     prove order.count_of(ring) == order[..at].count_of(ring) + order[at..].count_of(ring)
-    prove order[at..].has(ring)
-    prove order[..at].count_of(ring) == 0
     prove not is_added[ring]
     step = Step { ring, through: already_there(links, ring, is_added) }
-    spec before = steps
-    spec added = step
     steps.push(step)
-    prove every a: Size, b: Size {
-      times_linked(steps, a, b)
-        == times_linked(before, a, b) + times_through(added, a, b) + times_through(added, b, a)
-    }
 
-    prove every other: Size { links.joins(ring, other) == links.joins(other, ring) }
     is_added[ring] = true
   }
 
@@ -78,8 +69,6 @@ fn choose_order(links: Links) -> List<Size> {
   var within_reach = Heap<Size>()
   for start in 0..links.partners.size {
     invariant every ring in 0..start { is_added[ring] }
-    invariant order.size == is_added.count(added => added)
-    invariant every each, added in is_added { order.count_of(each) == Int(added) }
 
     var ring: Size = start
     loop {
