@@ -15,9 +15,15 @@ fn fit_row(fabric: Fabric, ring: Size) -> Size {
 }
 
 pub fn capacity(fabric: Fabric, ring: Size) -> Size {
-  // No ring is given the room of a higher aspect ratio than its own.
+  spec dimensions = size_of(fabric, ring).dimensions
+
+  // A ring gets the room of the highest ratio that it reaches, and never that of a higher one.
   claim any row in fabric.chart.fit_table {
-    fit.reaches(size_of(fabric, ring).dimensions, row.ratio) and result == row.holds
+    result == row.holds
+      and fit.reaches(dimensions, row.ratio)
+      and every other in fabric.chart.fit_table {
+        if fit.reaches(dimensions, other.ratio) { other.ratio <= row.ratio }
+      }
   }
 
   fabric.chart.fit_table[fit_row(fabric, ring)].holds
