@@ -20,3 +20,21 @@
    that are already there.
 5. The totals are the rings that the list uses, so I buy the right number of each size.
 6. A chart with a mistake gives no instructions, and the message points at the place in the chart.
+
+## Other rules
+- The list always adds the first ring, in reading order, that goes through the work so far. Within a
+  cell, that's the order of the tile's `ring` lines.
+- A tube that's one or two cells around is refused if a ring would go through itself, or two
+  different links would land on the same two rings.
+- The fit table's rows may be in any order. It's refused if it has a ratio twice, or if a higher
+  ratio holds fewer rings than a lower one.
+- `--width` and `--height` have no defaults. Each is needed if the piece uses it, and refused if not.
+- Notation, sizes and the shapes of tiles are checked in the whole chart. Joins and overfull rings
+  are checked only in the piece that's made, at the size that's asked for.
+- A mistake in notation, shape or a tube's girth stops the run by itself. Unmet links and overfull
+  rings are all reported, in the chart's order: a link once for each tile that it fails to meet, and
+  a ring once, at its fullest copy.
+- Totals leave out sizes that the piece doesn't use. Aspect ratios are shown rounded down to two
+  places, but compared exactly.
+- A chart is UTF-8, and may have a byte-order mark, CR LF line ends, and other bytes in comments.
+- A piece's size has no limit but memory.
