@@ -29,17 +29,23 @@ Build it with `stet build`, which writes tmp/main. Copy that to your PATH as `ma
 Mistakes go to standard error, and point into the chart:
 
     $ sed 's/holds 4/holds 3/' examples/european.maille | maille - --width 2 --height 2
+    <stdin>:8:8: error: r2c2.a is overfull: it holds 3 rings, but is linked with 4: r1c1.b, r1c2.b, r2c1.b, r2c2.b
+      8 |   ring a b: steel
+        |        ^
+    <stdin>:2:1: note: `steel` has an aspect ratio of 4.00, so this row applies
+      2 | ratio 2.9 holds 3
+        | ^^^^^^^^^^^^^^^^^
     <stdin>:8:10: error: r1c1.b is overfull: it holds 3 rings, but is linked with 4: r1c1.a, r1c2.a, r2c1.a, r2c2.a
       8 |   ring a b: steel
         |          ^
     <stdin>:2:1: note: `steel` has an aspect ratio of 4.00, so this row applies
       2 | ratio 2.9 holds 3
         | ^^^^^^^^^^^^^^^^^
-    (and the same for r2c2.a)
 
 The exit code is 1 if the piece can't be made as asked, 2 for a wrong command line or an unreadable
 file, and 3 if the output couldn't be written. The piece is held in memory, at about 160 bytes a
-ring for European 4-in-1. Two million rings take about a second.
+ring for European 4-in-1. Two million rings take about a second, and a piece too large for
+memory stops the program.
 
 ## Charts
 
