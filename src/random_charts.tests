@@ -1,0 +1,219 @@
+// Writes random charts, and keeps what each one says in a plain form for the model to read.
+// Each `at` is the line and column where something is written, as in "12:6".
+import random
+
+pub const ways: List<(Text, Int, Int)> = [
+  ("northwest.", -1, -1),
+  ("north.", -1, 0),
+  ("northeast.", -1, 1),
+  ("west.", 0, -1),
+  ("", 0, 0),
+  ("east.", 0, 1),
+  ("southwest.", 1, -1),
+  ("south.", 1, 0),
+  ("southeast.", 1, 1),
+]
+
+pub data Ring { name: Text, size: Text, at: Text }
+pub data Link { from: Text, way: Int, to: Text, at: Text }
+
+// `repeats` is the number that `count` stands for, at the size that the chart was written for.
+pub data Run { tile: Int, count: Text, repeats: Int, at: Text = "" }
+pub data Row { runs: List<Run>, count: Text, repeats: Int, at: Text = "" }
+pub data Tile { rings: List<Ring> = [], links: List<Link> = [], rows: List<Row> = [], at: Text }
+pub data Piece { name: Text, rows: List<Row>, joins_sides: Bool, joins_ends: Bool }
+
+// A chart, and the piece and size to ask for.
+pub data Sample {
+  lines: List<Text> = [],
+  small_holds: Int,
+  large_holds: Int,
+  tiles: List<Tile> = [],
+  pieces: List<Piece> = [],
+  wanted: Int = 0,
+  width: Int,
+  height: Int,
+}
+
+pub fn Piece.has_count(self, count: Str) -> Bool {
+  @rows.any(row => row.count == count or row.runs.any(run => run.count == count))
+}
+
+// `extents` has the width and height that each tile was meant to have.
+type Author { rng: random.Rng, sample: Sample, extents: List<(Int, Int)> = [] }
+
+pub fn random_sample(seed: u64) -> Sample {
+  var rng = random.new(seed)
+  small_holds = rng.below(9)
+  sample = Sample {
+    small_holds,
+    large_holds: small_holds + rng.below(4),
+    width: 1 + rng.below(3),
+    height: 1 + rng.below(3),
+  }
+
+  var author = Author { rng, sample }
+  _ = author.write("ratio 4 holds {sample.large_holds}")
+  _ = author.write("ratio 3 holds {sample.small_holds}")
+  _ = author.write("size small wire 1.1 inner 4.39")
+  _ = author.write("size large wire 1.1 inner 4.4")
+  for _ in 0..2 + author.rng.below(2) { author.add_ring_tile() }
+  for _ in 0..1 + author.rng.below(3) { author.add_piece() }
+  Sample { ..author.sample, wanted: author.rng.below(author.sample.pieces.size) }
+}
+
+fn Author.one_in(edit self, chances: Int) -> Bool { @rng.below(chances) == 0 }
+
+// Starts a line, and returns the place of `word`, which comes after `start`.
+fn Author.write(edit self, start: Str, word: Str = "") -> Text {
+  @sample.lines.push(start)
+  @append(word)
+}
+
+// Adds to the last line, and returns the place of what it added.
+fn Author.append(edit self, word: Str) -> Text {
+  number = @sample.lines.size
+  edit line = @sample.lines[number - 1]
+  at = "{number}:{line.size + 1}"
+  line.add(word)
+  at
+}
+
+fn Author.add_ring_tile(edit self) {
+  var tile = Tile { at: @write("tile ", "t{@sample.tiles.size}") }
+  var names: List<Text> = ["a", "b", "c"]
+  @rng.shuffle(edit names)
+  for name in names {
+    if name != "a" and @one_in(6) { continue }
+    size = if @one_in(2) { "small" } else { "large" }
+    tile.rings.push(Ring { name, size, at: @write("  ring ", "{name}: {size}") })
+  }
+
+  for _ in 0..@rng.below(6) {
+    from = tile.rings[@rng.below(tile.rings.size)].name
+    way = Int(@rng.below(9))
+    to = names[@rng.below(3)]
+    if ways[way].0 == "" and (to == from or tile.rings.all(ring => ring.name != to)) { continue }
+    at = @write("  link {from}: ", "{ways[way].0}{to}")
+    tile.links.push(Link { from, way, to, at })
+  }
+
+  @end_tile(tile, (1, 1))
+}
+
+fn Author.end_tile(edit self, tile: Tile, extent: (Int, Int)) {
+  _ = @write("end")
+  @sample.tiles.push(tile)
+  @extents.push(extent)
+}
+
+// Picks a tile of this extent, or writes a new one that's nested at most `depth` deep.
+fn Author.tile_of(edit self, width: Int, height: Int, depth: Int) -> Int {
+  fitting =
+    List.filled_by(@extents.size, at => Int(at)).filter(at => @extents[at] == (width, height))
+  if not fitting.is_empty() and (depth == 0 or not @one_in(6)) {
+    return fitting[@rng.below(fitting.size)]
+  }
+
+  rows = @random_rows(width, height, depth - 1, false)
+  at = @write("tile ", "t{@sample.tiles.size}")
+  @end_tile(Tile { rows: @write_rows(rows), at }, (width, height))
+  @sample.tiles.size - 1
+}
+
+// Cuts a length into stretches, each of which is a tile's length and how often it's repeated.
+fn Author.cut_up(edit self, length: Int, depth: Int) -> List<(Int, Int)> {
+  var stretches = List<(Int, Int)>(), left = length
+  while left > 0 {
+    tile_length = if depth == 0 { 1 } else { 1 + @rng.below(min(left, 3)) }
+    repeats = 1 + @rng.below(min(left / tile_length, 3))
+    stretches.push((tile_length, repeats))
+    left -= tile_length * repeats
+  }
+
+  stretches
+}
+
+fn Author.random_rows(edit self, width: Int, height: Int, depth: Int, is_piece: Bool) -> List<Row> {
+  @cut_up(height, depth).map(band => @random_row(band, @cut_up(width, depth), depth, is_piece))
+}
+
+fn Author.random_row(
+  edit self,
+  band: (Int, Int),
+  stretches: [(Int, Int)],
+  depth: Int,
+  is_piece: Bool,
+) -> Row {
+  var runs = List<Run>()
+  for (width, repeats) in stretches {
+    // Now and then, a tile doesn't fit.
+    tile = if @one_in(50) { 0 } else { @tile_of(width, band.0, depth) }
+    runs.push(Run { tile, count: @count(repeats, is_piece), repeats })
+  }
+
+  Row { runs, count: @count(band.1, is_piece), repeats: band.1 }
+}
+
+// A middle that's repeated by the chosen size, with a hem on each side.
+fn Author.hemmed_rows(edit self) -> List<Row> {
+  (west, east) = (1 + @rng.below(2), 1 + @rng.below(2))
+  middle = (1 + @rng.below(2), @sample.width)
+  bands = @cut_up(1, 0) + [(1 + @rng.below(2), @sample.height)] + @cut_up(1 + @rng.below(2), 3)
+  bands.map(band => @random_row(band, @cut_up(west, 3) + [middle] + @cut_up(east, 3), 3, true))
+}
+
+fn Author.count(edit self, repeats: Int, is_piece: Bool) -> Text {
+  var spellings: List<Text> = [if repeats == 1 { "" } else { "*{repeats}" }]
+  if is_piece and repeats == @sample.width { spellings.push("*width") }
+  if is_piece and repeats == @sample.height { spellings.push("*height") }
+  spellings[@rng.below(spellings.size)]
+}
+
+// Returns the rows with their places.
+fn Author.write_rows(edit self, take rows: List<Row>) -> List<Row> {
+  var written = rows
+  for edit row in written {
+    row.at = @write("  ", "row{row.count} ")
+    for edit run in row.runs { run.at = @append("t{run.tile}{run.count} ") }
+  }
+
+  written
+}
+
+fn Author.add_piece(edit self) {
+  rows = if @one_in(3) {
+    @hemmed_rows()
+  } else {
+    @random_rows(1 + @rng.below(6), 1 + @rng.below(4), 3, true)
+  }
+
+  name = "p{@sample.pieces.size}"
+  _ = @write("piece {name}")
+  piece = Piece { name, rows: @write_rows(rows), joins_sides: @one_in(2), joins_ends: @one_in(2) }
+  if piece.joins_sides { _ = @write("  join east west") }
+  if piece.joins_ends { _ = @write("  join north south") }
+  _ = @write("end")
+  @sample.pieces.push(piece)
+}
+
+fn Sample.depth(self, rows: [Row]) -> Int {
+  depths = rows.flat_map(row => row.runs.map(run => 1 + @depth(@tiles[run.tile].rows)))
+  depths.max() else 0
+}
+
+// Says whether something stretches between two things that don't.
+fn is_hemmed(counts: [Text]) -> Bool {
+  stretches = counts.map(count => count is "*width" | "*height")
+  stretches.has(true) and stretches.first() == false and stretches.last() == false
+}
+
+test "random charts have deep nesting, hems and several pieces" {
+  samples = List.filled_by(300, seed => random_sample(u64(seed)))
+  pieces = samples.map(sample => sample.pieces[sample.wanted])
+  expect samples.count(sample => sample.wanted > 0) >= 20
+  expect samples.count(sample => sample.depth(sample.pieces[sample.wanted].rows) >= 4) >= 20
+  expect pieces.count(piece => is_hemmed(piece.rows.map(row => row.count))) >= 10
+  expect pieces.count(piece => piece.rows.any(row => is_hemmed(row.runs.map(run => run.count))))
+    >= 20
+}
