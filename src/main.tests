@@ -1,5 +1,7 @@
 // These tests run the real main on a simulated machine.
 import server/scenarios { CommandResult, run_command, start_command }
+import ./model
+import ./random_charts { random_sample }
 
 const european: [u8] = embed "../examples/european.maille"
 
@@ -152,5 +154,31 @@ test "the examples have the rings and links that a count by hand gives" with sce
     expect counts(bracelet, "--piece bangle --width 10") == "40 rings and 80 links"
     expect counts(japanese, "--width 2 --height 2") == "48 rings and 56 links"
     expect counts(japanese, "--piece cuff") == "432 rings and 552 links"
+  })
+}
+
+fn compare_with_model(seed: u64) {
+  sample = random_sample(seed)
+  ran = run_command(sample.arguments(), input: sample.lines.join("\n"))
+  match model.outcome_of(sample) {
+    :made(weave, stdout) => {
+      expect ran == CommandResult { stdout }
+      expect model.follow(ran.stdout) == weave
+    }
+    :refused(complaints) => {
+      expect ran.exit_code == 1 and ran.stdout == ""
+      expect model.complaints_in(ran.stderr) == complaints
+    }
+  }
+}
+
+test "a random chart gets the model's instructions or its mistakes" (seed: u64) with scenarios {
+  with_tool(() => compare_with_model(seed))
+}
+
+// model.tests checks that these have enough of each outcome.
+test "so do the first 300" with scenarios {
+  with_tool(() => {
+    for seed in 0..300 { compare_with_model(u64(seed)) }
   })
 }

@@ -1,56 +1,84 @@
-// Compares what's printed for random charts with a slow model of the spec. The model shares no code
-// with the program: it writes the chart as text, and reads the instructions back from text.
-import ./instructions
-import ./layout
-import ./parse
-import ./random_charts { Row, Sample, random_sample, ways }
-import ./report
+// A slow model of SPEC.md and NOTES.md, which says what the command has to print for a random
+// chart. It shares no code with the program. main.tests compares the two.
+import ./random_charts { Piece, Row, Sample, random_sample, ways }
+
+pub type Fault = misshapen | too_narrow | unmet | overfull
+
+// Leaves out a message's wording. `named` has the cells and rings that it names, and `note` is the
+// place that its note points at.
+pub data Complaint { fault: Fault, at: Text, named: List<Text> = [], note: Text? = none }
 
 // The tile in each cell, a row at a time.
 type Picture = List<List<Int>>
 
-// Pastes the tiles' pictures together, and returns none unless they make a rectangle.
-fn paste(rows: [Row], pictures: [Picture]) -> Picture? {
+// Pastes the tiles' pictures together, and fails unless they make a rectangle.
+fn paste(rows: [Row], pictures: [Picture]) -> Picture {
   var whole: Picture = []
   for row in rows {
     var band: Picture = pictures[row.runs[0].tile].map(_ => List<Int>())
     for run in row.runs {
-      if pictures[run.tile].size != band.size { return none }
+      if pictures[run.tile].size != band.size {
+        fail Complaint { fault: :misshapen, at: run.at, note: row.runs[0].at }
+      }
+
       for _ in 0..run.repeats {
         for at, line in pictures[run.tile] { band[at].extend(line) }
       }
     }
 
-    if whole.size > 0 and band[0].size != whole[0].size { return none }
+    if whole.size > 0 and band[0].size != whole[0].size {
+      fail Complaint { fault: :misshapen, at: row.at, note: rows[0].at }
+    }
+
     for _ in 0..row.repeats { whole.extend(band) }
   }
 
   whole
 }
 
-fn picture_of(sample: Sample) -> Picture? {
+fn picture_of(sample: Sample) -> Picture {
   var pictures = List<Picture>()
   for at, tile in sample.tiles {
-    pictures.push(if tile.rows.is_empty() { [[at]] } else { try paste(tile.rows, pictures) })
+    pictures.push(if tile.rows.is_empty() { [[at]] } else { paste(tile.rows, pictures) })
   }
 
   paste(sample.pieces[sample.wanted].rows, pictures)
 }
 
-// Each ring's size, and each link from both of its ends.
-data Weave { sizes: Map<Text, Text> = Map(), links: Set<(Text, Text)> = Set() }
-type Outcome = made(Weave) | misshapen | too_narrow | faulty(is_unmet: Bool, is_overfull: Bool)
+// Each ring's size, in reading order, and each link from both of its ends.
+pub data Weave { sizes: Map<Text, Text> = Map(), links: Set<(Text, Text)> = Set() }
 
-fn outcome_of(sample: Sample) -> Outcome {
+// Lists the rings that are linked with this one, in reading order.
+fn Weave.partners(self, ring: Text) -> List<Text> {
+  @sizes.keys().filter(other => @links.has((ring, other)))
+}
+
+pub type Outcome = made(Weave, printed: Text) | refused(List<Complaint>)
+
+pub fn outcome_of(sample: Sample) -> Outcome {
   piece = sample.pieces[sample.wanted]
-  picture = picture_of(sample) else return :misshapen
+  picture = picture_of(sample) catch complaint { return :refused([complaint]) }
+  (weave, unmet) = weave_of(sample, picture) catch complaint { return :refused([complaint]) }
+  complaints = unmet + overfull_rings(sample, picture, weave)
+  if complaints.is_empty() { return :made(weave, instructions_for(piece, picture, weave)) }
+
+  // No line of a random chart has more than one ring or link.
+  :refused(complaints.sorted_by(complaint => complaint.at.cut(':').0.to_int() else 0))
+}
+
+fn cell_name(row: Int, column: Int) -> Text { "r{row + 1}c{column + 1}" }
+
+// Returns the weave and its unmet links, or fails if a tube is too narrow.
+fn weave_of(sample: Sample, picture: Picture) -> (Weave, List<Complaint>) {
+  piece = sample.pieces[sample.wanted]
   (rows, columns) = (picture.size, picture[0].size)
-  var weave = Weave {}, reaches = Set<(Text, Text, Int, Int)>(), is_unmet = false
+  var weave = Weave {}, unmet = List<Complaint>()
+  var reaches = Set<(Text, Text, Int, Int)>(), first_stated = Map<(Text, Text), Text>()
   for row in 0..rows {
     for column in 0..columns {
       tile = sample.tiles[picture[row][column]]
       for ring in tile.rings {
-        weave.sizes["r{row + 1}c{column + 1}.{ring.name}"] = ring.size
+        weave.sizes["{cell_name(row, column)}.{ring.name}"] = ring.size
       }
 
       for link in tile.links {
@@ -58,29 +86,105 @@ fn outcome_of(sample: Sample) -> Outcome {
         r = if piece.joins_ends { (row + down + rows) % rows } else { row + down }
         c = if piece.joins_sides { (column + right + columns) % columns } else { column + right }
         if r < 0 or r == rows or c < 0 or c == columns { continue }
-        if sample.tiles[picture[r][c]].rings.all(ring => ring.name != link.to) {
-          is_unmet = true
+
+        (a, b) = ("{cell_name(row, column)}.{link.from}", "{cell_name(r, c)}.{link.to}")
+        next = sample.tiles[picture[r][c]]
+        if next.rings.all(ring => ring.name != link.to) {
+          if unmet.any(earlier => earlier.at == link.at and earlier.note == next.at) { continue }
+          named = [a, cell_name(r, c)]
+          unmet.push(Complaint { fault: :unmet, at: link.at, named, note: next.at })
           continue
         }
 
-        (a, b) = ("r{row + 1}c{column + 1}.{link.from}", "r{r + 1}c{c + 1}.{link.to}")
+        if a == b {
+          fail Complaint { fault: :too_narrow, at: link.at, named: [a] }
+        }
+
         weave.links.extend([(a, b), (b, a)])
         reaches.extend([(a, b, down, right), (b, a, -down, -right)])
+        first = first_stated.get_or_insert((min(a, b), max(a, b)), link.at)
+        if reaches.size != weave.links.size {
+          fail Complaint { fault: :too_narrow, at: link.at, named: [a, b], note: first }
+        }
       }
     }
   }
 
-  if reaches.size != weave.links.size { return :too_narrow }
-  is_overfull = weave.sizes.any((ring, size) => {
-    holds = if size == "small" { sample.small_holds } else { sample.large_holds }
-    weave.links.count(link => link.0 == ring) > holds
-  })
+  (weave, unmet)
+}
 
-  if is_unmet or is_overfull { :faulty(is_unmet, is_overfull) } else { :made(weave) }
+fn overfull_rings(sample: Sample, picture: Picture, weave: Weave) -> List<Complaint> {
+  var complaints = List<Complaint>()
+  for at, tile in sample.tiles {
+    for ring in tile.rings {
+      var fullest = List<Text>()  // The first copy with the most partners, and then those.
+      for row, line in picture {
+        for column, placed in line {
+          if placed != at { continue }
+          label = "{cell_name(row, column)}.{ring.name}"
+          named = [label] + weave.partners(label)
+          if named.size > fullest.size { fullest = named }
+        }
+      }
+
+      (holds, note) = if ring.size == "small" {
+        (sample.small_holds, "2:1")
+      } else {
+        (sample.large_holds, "1:1")
+      }
+
+      if fullest.size - 1 > holds {
+        complaints.push(Complaint { fault: :overfull, at: ring.at, named: fullest, note })
+      }
+    }
+  }
+
+  complaints
+}
+
+fn instructions_for(piece: Piece, picture: Picture, weave: Weave) -> Text {
+  var list = "", parts = 0, left = weave.sizes.keys(), added = Set<Text>(), reached = Set<Text>()
+  while not left.is_empty() {
+    ring = left.remove(left.find_where(each => reached.has(each)) else 0)
+    through = weave.partners(ring).filter(other => added.has(other))
+    added.add(ring)
+    reached.extend(weave.partners(ring))
+
+    number = "{added.size}".pad_start("{weave.sizes.size}".size)
+    list.add("{number}. {ring} ({weave.sizes[ring]}) ")
+    if through.is_empty() {
+      parts += 1
+      list.add(if parts == 1 { "to start\n" } else { "to start a separate part\n" })
+    } else {
+      list.add("through {through.join(", ")}\n")
+    }
+  }
+
+  "{heading(piece, picture, weave, parts)}\n\nRing totals\n{totals(weave)}\nAssembly\n{list}"
+}
+
+fn heading(piece: Piece, picture: Picture, weave: Weave, parts: Int) -> Text {
+  var seams = List<Text>()
+  if piece.joins_sides { seams.push("east to west") }
+  if piece.joins_ends { seams.push("north to south") }
+  "{piece.name}: {picture.size.with_noun("row")} by {picture[0].size.with_noun("column")}, "
+    + (if seams.is_empty() { "flat" } else { "joined {seams.join(" and ")}" })
+    + "\n{weave.sizes.size.with_noun("ring")} and {(weave.links.size / 2).with_noun("link")}"
+    + (if parts > 1 { ", in {parts} separate parts" } else { "" })
+}
+
+fn totals(weave: Weave) -> Text {
+  var table = "size   wire  inner  ratio  rings\n"
+  for (size, columns) in [("small", "1.1   4.39   3.99"), ("large", "1.1    4.4   4.00")] {
+    total = weave.sizes.values().count(each => each == size)
+    if total > 0 { table.add("{size}   {columns}  {"{total}".pad_start(5)}\n") }
+  }
+
+  table
 }
 
 // Follows printed instructions as a maker would, and returns what they make.
-fn follow(printed: Str) -> Weave {
+pub fn follow(printed: Str) -> Weave {
   (top, some(list)) = printed.cut_text("Assembly\n") else panic("there's no list")
   var weave = Weave {}
   for at, line in list.lines() {
@@ -107,37 +211,46 @@ fn follow(printed: Str) -> Weave {
   weave
 }
 
-fn real_outcome(sample: Sample) -> Outcome {
-  text = sample.lines.join("\n")
-  chart = parse.parse(parse.split_lines(text))
-  piece = sample.pieces[sample.wanted]
-  choice = layout.Choice {
-    width: if piece.has_count("*width") { sample.width } else { none },
-    height: if piece.has_count("*height") { sample.height } else { none },
+// Reads back the messages that the command printed.
+pub fn complaints_in(printed: Str) -> List<Complaint> {
+  var complaints = List<Complaint>()
+  for line in printed.lines() {
+    heading_line = line.strip_prefix("<stdin>:") else continue
+    (at, some(message)) = heading_line.cut_text(": ") else panic("there's no message")
+    if message.starts_with("note: ") {
+      complaints[complaints.size - 1].note = at
+      continue
+    }
+
+    words = message.words().map(word => "{word.trim_chars(",")}")
+    named = words.filter(word => word.size > 1 and word[0] == 'r' and word[1].is_digit())
+    complaints.push(Complaint { fault: fault_in(message), at, named })
   }
 
-  made = instructions.work_out(chart, chart.pieces[sample.wanted], choice) catch refusal {
-    messages = refusal.mistakes.map(mistake => mistake.message).join("\n")
-    if messages.contains("doesn't line up") { return :misshapen }
-    if messages.contains("too narrow") { return :too_narrow }
-    return :faulty(messages.contains("no ring of that name"), messages.contains("overfull"))
-  }
-
-  var printed = List<u8>()
-  report.write(made, part => printed.extend(part))
-  :made(follow(printed.utf8_lossy()))
+  complaints
 }
 
-test "the instructions make the weave that the chart describes" (seed: u64) {
-  sample = random_sample(seed)
-  expect real_outcome(sample) == outcome_of(sample)
+fn fault_in(message: Str) -> Fault {
+  if message.contains("doesn't line up") { return :misshapen }
+  if message.contains("too narrow") { return :too_narrow }
+  if message.contains("no ring of that name") { return :unmet }
+  if message.contains("overfull") { return :overfull }
+  panic("a random chart got the message {message}")
 }
 
 test "random charts reach every outcome" {
   outcomes = List.filled_by(300, seed => outcome_of(random_sample(u64(seed))))
-  expect outcomes.count(outcome => outcome is :made(weave) and weave.links.size > 10) >= 20
-  expect outcomes.count(outcome => outcome is :misshapen) >= 10
-  expect outcomes.count(outcome => outcome is :too_narrow) >= 20
-  expect outcomes.count(outcome => outcome is :faulty(true, false)) >= 20
-  expect outcomes.count(outcome => outcome is :faulty(false, true)) >= 20
+  expect outcomes.count(outcome => outcome is :made(weave, _) and weave.links.size > 10) >= 20
+  expect outcomes.count(outcome => outcome is :made(_, text) and text.contains("parts")) >= 20
+  expect outcomes.count(outcome => outcome is :made(_, text) and not text.contains("parts")) >= 10
+
+  faults = outcomes.map(outcome => {
+    if outcome is :refused(found) { Set.of(found.map(it => it.fault)) } else { Set<Fault>() }
+  })
+
+  expect faults.count(found => found.has(:misshapen)) >= 10
+  expect faults.count(found => found.has(:too_narrow)) >= 20
+  expect faults.count(found => found.has(:unmet) and not found.has(:overfull)) >= 20
+  expect faults.count(found => found.has(:overfull) and not found.has(:unmet)) >= 20
+  expect faults.count(found => found.has(:overfull) and found.has(:unmet)) >= 10
 }

@@ -14,6 +14,10 @@ pub const ways: List<(Text, Int, Int)> = [
   ("southeast.", 1, 1),
 ]
 
+const here = 4
+const east = 5
+const south = 7
+
 pub data Ring { name: Text, size: Text, at: Text }
 pub data Link { from: Text, way: Int, to: Text, at: Text }
 
@@ -35,8 +39,17 @@ pub data Sample {
   height: Int,
 }
 
-pub fn Piece.has_count(self, count: Str) -> Bool {
+fn Piece.has_count(self, count: Str) -> Bool {
   @rows.any(row => row.count == count or row.runs.any(run => run.count == count))
+}
+
+// The command line that asks for the wanted piece, with the chart on standard input.
+pub fn Sample.arguments(self) -> Text {
+  piece = @pieces[@wanted]
+  var arguments = if @wanted == 0 { "-" } else { "- --piece {piece.name}" }
+  if piece.has_count("*width") { arguments.add(" --width {@width}") }
+  if piece.has_count("*height") { arguments.add(" --height {@height}") }
+  arguments
 }
 
 // `extents` has the width and height that each tile was meant to have.
@@ -44,7 +57,8 @@ type Author { rng: random.Rng, sample: Sample, extents: List<(Int, Int)> = [] }
 
 pub fn random_sample(seed: u64) -> Sample {
   var rng = random.new(seed)
-  small_holds = rng.below(9)
+  is_sturdy = rng.below(5) == 0
+  small_holds = rng.below(9) + if is_sturdy { 6 } else { 0 }
   sample = Sample {
     small_holds,
     large_holds: small_holds + rng.below(4),
@@ -57,7 +71,7 @@ pub fn random_sample(seed: u64) -> Sample {
   _ = author.write("ratio 3 holds {sample.small_holds}")
   _ = author.write("size small wire 1.1 inner 4.39")
   _ = author.write("size large wire 1.1 inner 4.4")
-  for _ in 0..2 + author.rng.below(2) { author.add_ring_tile() }
+  for _ in 0..2 + author.rng.below(2) { author.add_ring_tile(is_sturdy) }
   for _ in 0..1 + author.rng.below(3) { author.add_piece() }
   Sample { ..author.sample, wanted: author.rng.below(author.sample.pieces.size) }
 }
@@ -79,7 +93,8 @@ fn Author.append(edit self, word: Str) -> Text {
   at
 }
 
-fn Author.add_ring_tile(edit self) {
+// Sturdy tiles hold together in one part, which few others do.
+fn Author.add_ring_tile(edit self, is_sturdy: Bool) {
   var tile = Tile { at: @write("tile ", "t{@sample.tiles.size}") }
   var names: List<Text> = ["a", "b", "c"]
   @rng.shuffle(edit names)
@@ -89,11 +104,17 @@ fn Author.add_ring_tile(edit self) {
     tile.rings.push(Ring { name, size, at: @write("  ring ", "{name}: {size}") })
   }
 
-  for _ in 0..@rng.below(6) {
-    from = tile.rings[@rng.below(tile.rings.size)].name
-    way = Int(@rng.below(9))
-    to = names[@rng.below(3)]
-    if ways[way].0 == "" and (to == from or tile.rings.all(ring => ring.name != to)) { continue }
+  var links = List.filled_by(@rng.below(6), _ => {
+    (tile.rings[@rng.below(tile.rings.size)].name, Int(@rng.below(9)), names[@rng.below(3)])
+  })
+
+  if is_sturdy {
+    links.extend([("a", here, "b"), ("c", here, "a"), ("a", east, "a"), ("a", south, "a")])
+  }
+
+  own = tile.rings.map(ring => ring.name)
+  for (from, way, to) in links {
+    if way == here and (to == from or not own.has(from) or not own.has(to)) { continue }
     at = @write("  link {from}: ", "{ways[way].0}{to}")
     tile.links.push(Link { from, way, to, at })
   }
@@ -157,10 +178,10 @@ fn Author.random_row(
 
 // A middle that's repeated by the chosen size, with a hem on each side.
 fn Author.hemmed_rows(edit self) -> List<Row> {
-  (west, east) = (1 + @rng.below(2), 1 + @rng.below(2))
+  (left, right) = (1 + @rng.below(2), 1 + @rng.below(2))
   middle = (1 + @rng.below(2), @sample.width)
   bands = @cut_up(1, 0) + [(1 + @rng.below(2), @sample.height)] + @cut_up(1 + @rng.below(2), 3)
-  bands.map(band => @random_row(band, @cut_up(west, 3) + [middle] + @cut_up(east, 3), 3, true))
+  bands.map(band => @random_row(band, @cut_up(left, 3) + [middle] + @cut_up(right, 3), 3, true))
 }
 
 fn Author.count(edit self, repeats: Int, is_piece: Bool) -> Text {
