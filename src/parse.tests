@@ -113,3 +113,31 @@ test "a piece joins opposite edges" {
   expect complaint("{one_tile}piece p;join;end")
     == "7:5: error: expected `east west` or `north south`"
 }
+
+test "a word that starts no statement" {
+  expect complaint("row t")
+    == "1:1: error: expected `ratio`, `size`, `tile` or `piece`, but found `row`"
+  expect tile_complaint("join east west")
+    == "5:1: error: expected `ring`, `link`, `row` or `end`, but found `join`"
+  expect complaint("{one_tile}piece p;ring a: s;end")
+    == "7:1: error: expected `row`, `join` or `end`, but found `ring`"
+}
+
+// Has every kind of statement, with a space between any two words.
+const every_statement =
+  "{start}tile t;ring a b : s;link a : b east.a;end;tile u;row * 2 t * 3 t;end;"
+    + "piece p;row * height u * width u;join east west;end"
+
+test "a stray word is pointed at, whichever word it replaces or follows" {
+  lines = every_statement.split(';').map(line => line.words().map(word => "{word}"))
+  expect complaint(every_statement) == "accepted"
+  for number, line_words in lines {
+    for at in 0..=line_words.size {
+      before = line_words[..at].map(word => "{word} ").join("")
+      after = line_words[min(at + 1, line_words.size)..].join(" ")
+      var damaged = lines.map(line => line.join(" "))
+      damaged[number] = "{before}% {after}"
+      expect complaint(damaged.join(";")).starts_with("{number + 1}:{before.size + 1}: error: ")
+    }
+  }
+}

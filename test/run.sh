@@ -33,3 +33,9 @@ expect_text err 'no such file or folder'
 
 expect_exit 0 "$PROGRAM" --help
 expect_text out usage
+
+# A list that's cut short mustn't look like a whole one.
+if [ -w /dev/full ]; then
+  expect_exit 3 sh -c '"$0" "$1" --width 2 --height 2 > /dev/full' "$PROGRAM" "$examples/european.maille"
+  expect_text err 'the output is incomplete'
+fi
