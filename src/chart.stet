@@ -15,12 +15,49 @@ pub data RingSize { name: Word, dimensions: fit.Dimensions }
 
 // A tile has either rings and links, and then it fills one cell of a piece, or rows of other tiles.
 // Those come before it in the chart, so no tile contains itself.
-pub data Tile {
-  name: Word,
-  rings: List<Ring> = [],
+pub type Tile {
+  pub readonly name: Word,
+  pub readonly rings: List<Ring> = [],
   ring_positions: Map<Text, Size> = Map(),  // Finds one of `rings` by its name.
-  links: List<Link> = [],
-  rows: List<Row> = [],
+  pub readonly links: List<Link> = [],
+  pub rows: List<Row> = [],
+}
+  // The index is never stale, and so no two rings have the same name.
+  claim every position, ring in @rings { @ring_positions.get(ring.name.text) == position }
+  claim every name, position in @ring_positions {
+    position < @rings.size and @rings[position].name.text == name
+  }
+
+  // A link starts at one of the tile's rings, and doesn't end at that same ring.
+  claim every link in @links { can_link(@rings, link) }
+
+pub fn Tile.new(take name: Word) -> Tile { Tile { name } }
+
+pub fn Tile.find_ring(self, name: Str) -> Size? {
+  claim (result is none) == every ring in @rings { ring.name.text != name }
+  claim if result is some(position) { position < @rings.size }
+  claim every position, ring in @rings { (result == position) == (ring.name.text == name) }
+
+  @ring_positions.get(name)
+}
+
+pub fn Tile.add_ring(edit self, take ring: Ring) {
+  require @find_ring(ring.name.text) is none
+  claim @rings == old @rings + [old ring]
+
+  @ring_positions[ring.name.text] = @rings.size
+  @rings.push(ring)
+}
+
+pub fn Tile.add_link(edit self, take link: Link) {
+  require can_link(@rings, link)
+  claim @links == old @links + [old link]
+
+  @links.push(link)
+}
+
+fn can_link(rings: [Ring], link: Link) -> Bool {
+  link.from < rings.size and (link.direction is not :here or rings[link.from].name.text != link.to)
 }
 
 // `size` is a position in the chart's sizes.

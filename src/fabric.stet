@@ -47,7 +47,7 @@ pub fn Fabric.landing(self, cell: Size, link: Link) -> Landing {
   claim (result is :border) == (@grid.neighbor(cell, link.direction) is none)
 
   next = @grid.neighbor(cell, link.direction) else return :border
-  position = @tile(next).ring_positions.get(link.to) else return :unmet(next)
+  position = @tile(next).find_ring(link.to) else return :unmet(next)
   :joins(@first_rings[cell] + link.from, @first_rings[next] + position)
 }
 

@@ -111,7 +111,7 @@ fn Parser.ring_size(edit self, edit line: Line) {
 fn Parser.tile(edit self, edit heading: Line) {
   name = heading.name("a name for the tile")
   heading.finish()
-  var tile = Tile { name }, rings = Names { kind: "ring" }
+  var tile = Tile(name), rings = Names { kind: "ring" }
   loop {
     var line = @next_in_block(name) else break
     wanted = "`ring`, `link`, `row` or `end`"
@@ -148,8 +148,7 @@ fn Parser.add_rings(self, edit line: Line, edit tile: Tile, edit rings: Names) {
   size = @sizes.find(line.name("a size's name"))
   for name in names {
     rings.define(name)
-    tile.ring_positions[name.text] = tile.rings.size
-    tile.rings.push(Ring { name, size })
+    tile.add_ring(Ring { name, size })
   }
 }
 
@@ -163,7 +162,7 @@ fn add_links(edit line: Line, edit tile: Tile, rings: Names) {
       fail Mistake { at: target.at, message: "`{to}` can't go through itself" }
     }
 
-    for from in sources { tile.links.push(Link { from, direction, to, at: target.at }) }
+    for from in sources { tile.add_link(Link { from, direction, to, at: target.at }) }
     if line.is_done() { return }
   }
 }
