@@ -14,12 +14,56 @@ pub type Fabric {
   pub readonly rings: List<Placed>,
   first_rings: List<Size>,  // The number of each cell's first ring.
 }
+  claim @first_rings.size == @grid.tiles.size
+  claim every tile in @grid.tiles { tile < @chart.tiles.size }
+
+  // Each ring of each cell has a number.
+  claim every cell, first in @first_rings {
+    every position in 0..@chart.tiles[@grid.tiles[cell]].rings.size {
+      first + position < @rings.size and @rings[first + position] == Placed { cell, position }
+    }
+  }
+
+  // It has only that number, and no other ring is numbered.
+  claim every ring, placed in @rings {
+    placed.cell < @grid.tiles.size
+      and placed.position < @chart.tiles[@grid.tiles[placed.cell]].rings.size
+      and ring == @first_rings[placed.cell] + placed.position
+  }
 
 pub fn Fabric.new(take chart: Chart, take grid: Grid) -> Fabric {
+  claim identical(result.chart, old chart) and result.grid == old grid
+
+  // Each ring of each cell has exactly one number.
+  claim every cell in 0..result.grid.tiles.size {
+    every position in 0..result.tile(cell).rings.size {
+      result.rings.count_of(Placed { cell, position }) == 1
+    }
+  }
+
   var rings = List<Placed>(), first_rings = List<Size>()
   for cell, tile in grid.tiles {
+    invariant first_rings.size == cell
+    invariant every ring, placed in rings {
+      placed.cell < cell
+        and placed.position < chart.tiles[grid.tiles[placed.cell]].rings.size
+        and ring == first_rings[placed.cell] + placed.position
+    }
+
     first_rings.push(rings.size)
-    for position in 0..chart.tiles[tile].rings.size { rings.push(Placed { cell, position }) }
+    spec before = rings
+    for position in 0..chart.tiles[tile].rings.size {
+      invariant rings.size == before.size + position
+      invariant every ring, placed in rings {
+        if ring < before.size {
+          placed == before[ring]
+        } else {
+          placed.cell == cell and placed.position == ring - before.size
+        }
+      }
+
+      rings.push(Placed { cell, position })
+    }
   }
 
   Fabric { chart, grid, rings, first_rings }

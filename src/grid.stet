@@ -3,7 +3,7 @@ import ./chart { Direction, Seams }
 
 // Cells are numbered in reading order, and `tiles` has each one's position in the chart's tiles.
 pub data Grid { width: Size, height: Size, tiles: List<Size>, seams: Seams = Seams {} }
-  where width >= 1, height >= 1
+  where width >= 1, height >= 1, tiles.size == width * height
 
 // Returns the cell next door, or none at the piece's outer border.
 pub fn Grid.neighbor(self, cell: Size, direction: Direction) -> Size? {
