@@ -69,16 +69,54 @@ pub fn Fabric.new(take chart: Chart, take grid: Grid) -> Fabric {
   Fabric { chart, grid, rings, first_rings }
 }
 
-pub fn Fabric.tile(self, cell: Size) -> read Tile { @chart.tiles[@grid.tiles[cell]] }
+pub fn Fabric.tile(self, cell: Size) -> read Tile {
+  claim identical(result, @chart.tiles[@grid.tiles[cell]])
+
+  @chart.tiles[@grid.tiles[cell]]
+}
 
 // Returns what the chart says about a ring.
 pub fn Fabric.ring(self, ring: Size) -> read Ring {
+  spec placed = @rings[ring]
+  claim result == @chart.tiles[@grid.tiles[placed.cell]].rings[placed.position]
+
   @tile(@rings[ring].cell).rings[@rings[ring].position]
 }
 
 // Names a ring for the maker, as in r2c5.a.
 pub fn Fabric.label(self, ring: Size) -> Text {
   "{@grid.label(@rings[ring].cell)}.{@ring(ring).name.text}"
+}
+
+// Says whether a link of `a`'s tile starts at `a`, and names `b` in the cell that it points to.
+pub spec fn Fabric.leads(self, link: Link, a: Size, b: Size) -> Bool {
+  a < @rings.size
+    and b < @rings.size
+    and link.from == @rings[a].position
+    and @grid.neighbor(@rings[a].cell, link.direction) == @rings[b].cell
+    and link.to == @ring(b).name.text
+}
+
+pub spec fn Fabric.states_link(self, a: Size, b: Size) -> Bool {
+  a < @rings.size and any link in @tile(@rings[a].cell).links { @leads(link, a, b) }
+}
+
+// Says whether the chart links two rings, from either end.
+pub spec fn Fabric.is_linked(self, a: Size, b: Size) -> Bool {
+  @states_link(a, b) or @states_link(b, a)
+}
+
+// Says whether every link that doesn't cross the border finds a ring of the name that it asks for.
+pub spec fn Fabric.joins_up(self) -> Bool {
+  every cell in 0..@grid.tiles.size {
+    every link in @tile(cell).links { not @is_unmet(cell, link) }
+  }
+}
+
+pub spec fn Fabric.is_unmet(self, cell: Size, link: Link) -> Bool {
+  cell < @grid.tiles.size
+    and @grid.neighbor(cell, link.direction) is some(next)
+    and every ring in @tile(next).rings { ring.name.text != link.to }
 }
 
 // What becomes of one cell's copy of a link.
@@ -88,7 +126,16 @@ pub type Landing =
   | border
 
 pub fn Fabric.landing(self, cell: Size, link: Link) -> Landing {
+  proved require cell < @grid.tiles.size and link.from < @tile(cell).rings.size
   claim (result is :border) == (@grid.neighbor(cell, link.direction) is none)
+  claim (result is :unmet(_)) == @is_unmet(cell, link)
+  claim if result is :unmet(next) { @grid.neighbor(cell, link.direction) == next }
+
+  // It joins this cell's ring to the ring of that name next door, and there's only one such pair.
+  claim if result is :joins(a, b) { @leads(link, a, b) and @rings[a].cell == cell }
+  claim every a: Size, b: Size {
+    if @leads(link, a, b) and @rings[a].cell == cell { result == :joins(a, b) }
+  }
 
   next = @grid.neighbor(cell, link.direction) else return :border
   position = @tile(next).find_ring(link.to) else return :unmet(next)
@@ -98,25 +145,21 @@ pub fn Fabric.landing(self, cell: Size, link: Link) -> Landing {
 // Makes every link that meets its ring, and no others.
 pub fn Fabric.link_up(self) -> Links {
   claim result.partners.size == @rings.size
-  claim every cell in 0..@grid.tiles.size {
-    every link in @tile(cell).links {
-      if @landing(cell, link) is :joins(a, b) { result.joins(a, b) }
-    }
-  }
-
-  claim every a: Size, b: Size {
-    if result.joins(a, b) {
-      any cell in 0..@grid.tiles.size {
-        any link in @tile(cell).links {
-          @landing(cell, link) is :joins(x, y) and ((x == a and y == b) or (x == b and y == a))
-        }
-      }
-    }
-  }
+  claim every a: Size, b: Size { result.joins(a, b) == @is_linked(a, b) }
 
   var made = Links(@rings.size)
   for cell in 0..@grid.tiles.size {
-    for link in @tile(cell).links {
+    invariant made.partners.size == @rings.size
+    invariant every a: Size, b: Size {
+      made.joins(a, b) == (@is_stated_by(cell, 0, a, b) or @is_stated_by(cell, 0, b, a))
+    }
+
+    for done, link in @tile(cell).links {
+      invariant made.partners.size == @rings.size
+      invariant every a: Size, b: Size {
+        made.joins(a, b) == (@is_stated_by(cell, done, a, b) or @is_stated_by(cell, done, b, a))
+      }
+
       if @landing(cell, link) is :joins(a, b) { made.add(a, b) }
     }
   }
@@ -124,15 +167,28 @@ pub fn Fabric.link_up(self) -> Links {
   made
 }
 
+// Says whether a link from `a` to `b` is stated before `cell`, or by that cell's first few links.
+spec fn Fabric.is_stated_by(self, cell: Int, link_count: Int, a: Size, b: Size) -> Bool {
+  a < @rings.size and any at, link in @tile(@rings[a].cell).links {
+    @leads(link, a, b) and (@rings[a].cell < cell or (@rings[a].cell == cell and at < link_count))
+  }
+}
+
 // Reports each link of the chart once for each tile that it fails to meet, at the first such cell.
 pub fn Fabric.unmet_links(self) -> List<Mistake> {
-  claim result.is_empty() == every cell in 0..@grid.tiles.size {
-    every link in @tile(cell).links { @landing(cell, link) is not :unmet(_) }
-  }
+  claim result.is_empty() == @joins_up()
 
   var found = Map<(mistakes.Span, Size), Mistake>()
   for cell in 0..@grid.tiles.size {
-    for link in @tile(cell).links {
+    invariant found.is_empty() == every earlier in 0..cell {
+      every link in @tile(earlier).links { not @is_unmet(earlier, link) }
+    }
+
+    spec was_empty = found.is_empty()
+    for done, link in @tile(cell).links {
+      invariant found.is_empty()
+        == (was_empty and every at in 0..done { not @is_unmet(cell, @tile(cell).links[at]) })
+
       :unmet(next) = @landing(cell, link) else continue
       key = (link.at, @grid.tiles[next])
       if not found.has(key) { found[key] = @unmet_mistake(cell, link, next) }

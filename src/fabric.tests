@@ -47,3 +47,11 @@ test "a seam is no border" {
   expect summaries(fabric_of("{two_tiles}piece p;row u t;join east west;end").unmet_links())
     == ["8: r1c2.a links east to `a`, but r1c1 has no ring of that name"]
 }
+
+test "a link is reported once for each tile that it fails to meet, whichever rings it starts at" {
+  tiles = "tile t;ring a b: s;link a b: east.c;end;tile u;ring d: s;end;"
+  expect summaries(fabric_of("{tiles}piece p;row t*3 u t u;end").unmet_links()) == [
+    "8: r1c1.a links east to `c`, but r1c2 has no ring of that name",
+    "8: r1c3.a links east to `c`, but r1c4 has no ring of that name",
+  ]
+}

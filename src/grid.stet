@@ -15,6 +15,7 @@ pub fn Grid.neighbor(self, cell: Size, direction: Direction) -> Size? {
   claim (result is none)
     == ((not @seams.north_south and not 0 <= row < @height)
       or (not @seams.east_west and not 0 <= column < @width))
+  claim if result is some(next) { next < @tiles.size }
   claim if result is some(next) {
     next == row.floor_mod(@height) * @width + column.floor_mod(@width)
   }
