@@ -80,6 +80,10 @@ pub table Direction | down: Int | right: Int {
   northwest         | -1        | -1
 }
 
+pub spec fn Direction.is_opposite(self, other: Direction) -> Bool {
+  @down == -other.down and @right == -other.right
+}
+
 pub data Piece { name: Word, rows: List<Row> = [], seams: Seams = Seams {} }
 
 // Which opposite edges are joined. One pair makes a tube, and both make a tube that's closed in a

@@ -20,6 +20,10 @@ pub fn Grid.neighbor(self, cell: Size, direction: Direction) -> Size? {
     next == row.floor_mod(@height) * @width + column.floor_mod(@width)
   }
 
+  claim if result is some(next) {
+    next / @width == row.floor_mod(@height) and next % @width == column.floor_mod(@width)
+  }
+
   next_row = try step(cell / @width, direction.down, @height, @seams.north_south)
   next_column = try step(cell % @width, direction.right, @width, @seams.east_west)
   next_row * @width + next_column
@@ -28,6 +32,18 @@ pub fn Grid.neighbor(self, cell: Size, direction: Direction) -> Size? {
 fn step(from: Size, distance: Int, length: Size, is_joined: Bool) -> Size? {
   to = from + distance
   if 0 <= to < length { to } else if is_joined { to.floor_mod(length) } else { none }
+}
+
+pub fn Grid.is_narrow_tube(self) -> Bool {
+  (@seams.east_west and @width <= 2) or (@seams.north_south and @height <= 2)
+}
+
+// In any other piece, only one direction leads from a cell to a neighbor, and its opposite back.
+pub proof fn has_one_way(grid: Grid, cell: Size, next: Size, one: Direction, other: Direction) {
+  require not grid.is_narrow_tube(), cell < grid.tiles.size, grid.neighbor(cell, one) == next
+  claim if next == cell { one is :here }
+  claim if grid.neighbor(cell, other) == next { one == other }
+  claim if grid.neighbor(next, other) == cell { one.is_opposite(other) }
 }
 
 // Names a cell by its row and column, which count from 1, as in r2c5.
