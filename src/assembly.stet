@@ -3,17 +3,18 @@ import ./links { Links }
 
 pub data Step { ring: Size, through: List<Size> }
 
-spec fn times_linked(steps: [Step], a: Size, b: Size) -> Int {
+pub spec fn times_linked(steps: [Step], a: Size, b: Size) -> Int {
   steps.sum(step => times_through(step, a, b) + times_through(step, b, a))
 }
 
-spec fn times_through(step: Step, ring: Size, other: Size) -> Int {
+pub spec fn times_through(step: Step, ring: Size, other: Size) -> Int {
   if step.ring == ring { step.through.count_of(other) } else { 0 }
 }
 
 pub fn plan(links: Links) -> List<Step> {
   // Each ring is added once.
   claim result.size == links.partners.size
+  claim every step in result { step.ring < links.partners.size }
   claim every ring in 0..links.partners.size { result.map(step => step.ring).count_of(ring) == 1 }
 
   // Each link is made once, and no other is made.

@@ -1,7 +1,7 @@
 // Every ring of a piece, and the links between them.
 import ./chart { Chart, Link, Ring, Tile }
 import ./grid { Grid }
-import ./links { Links }
+import ./links { Links, counts_partners }
 import ./mistakes { Mistake, Note }
 
 // One ring of the piece: the copy in `cell` of the ring at `position` in that cell's tile.
@@ -106,6 +106,11 @@ pub spec fn Fabric.is_linked(self, a: Size, b: Size) -> Bool {
   @states_link(a, b) or @states_link(b, a)
 }
 
+// Counts the rings that are linked with this one, whichever tile states the link.
+pub spec fn Fabric.link_count(self, ring: Size) -> Int {
+  range_list(0, @rings.size).count(other => @is_linked(ring, other))
+}
+
 // Says whether every link that doesn't cross the border finds a ring of the name that it asks for.
 pub spec fn Fabric.joins_up(self) -> Bool {
   every cell in 0..@grid.tiles.size {
@@ -165,6 +170,19 @@ pub fn Fabric.link_up(self) -> Links {
   }
 
   made
+}
+
+pub proof fn counts_links(fabric: Fabric, links: Links, ring: Size) {
+  require ring < links.partners.size, links.partners.size == fabric.rings.size
+  require every a: Size, b: Size { links.joins(a, b) == fabric.is_linked(a, b) }
+  claim links.partners[ring].size == fabric.link_count(ring)
+
+  counts_partners(links, ring)
+  count_same(
+    range_list(0, fabric.rings.size),
+    other => links.joins(ring, other),
+    other => fabric.is_linked(ring, other),
+  )
 }
 
 // Says whether a link from `a` to `b` is stated before `cell`, or by that cell's first few links.

@@ -1,7 +1,7 @@
 // Takes a piece from its chart to its instructions, or to the reasons that it can't be made.
 import ./assembly { Step }
 import ./chart { Chart, Piece }
-import ./fabric { Fabric }
+import ./fabric { Fabric, counts_links }
 import ./layout
 import ./links { Links }
 import ./mistakes { Mistake }
@@ -15,29 +15,28 @@ pub type Instructions {
   pub readonly links: Links,
   pub readonly steps: List<Step>,
 }
+  // Every link meets its ring, unless it crosses the outer border, and no ring is overfull.
+  claim @fabric.joins_up() and overfill.has_room(@fabric)
+
+  // The list adds each ring once.
+  claim @steps.size == @fabric.rings.size
+  claim every step in @steps { step.ring < @fabric.rings.size }
+  claim every ring in 0..@fabric.rings.size { @steps.map(step => step.ring).count_of(ring) == 1 }
+
+  // It makes each link of the chart once, and no other.
+  claim every a: Size, b: Size {
+    assembly.times_linked(@steps, a, b) == Int(@fabric.is_linked(a, b))
+  }
+
+  // It only sends a ring through rings that are there already.
+  claim every at, step in @steps {
+    every other in step.through { @steps[..at].any(earlier => earlier.ring == other) }
+  }
 
 pub data Refusal { mistakes: List<Mistake> }
 
 pub fn work_out(chart: Chart, piece: Piece, choice: layout.Choice) -> Instructions {
-  // Every link meets its ring, unless it crosses the outer border.
-  claim if succeeds {
-    every cell in 0..result.fabric.grid.tiles.size {
-      every link in result.fabric.tile(cell).links {
-        if result.fabric.landing(cell, link) returns landing {
-          landing is :border or (landing is :joins(a, b) and result.links.joins(a, b))
-        }
-      }
-    }
-  }
-
-  // No ring is overfull.
-  claim if succeeds {
-    every ring, others in result.links.partners {
-      others.size <= overfill.capacity(result.fabric, ring)
-    }
-  }
-
-  // The steps are for those same links.
+  // The steps are in the order that `plan` gives.
   claim if succeeds {
     result.links == result.fabric.link_up() and result.steps == assembly.plan(result.links)
   }
@@ -46,6 +45,10 @@ pub fn work_out(chart: Chart, piece: Piece, choice: layout.Choice) -> Instructio
   fabric = Fabric(chart, grid)
   tube.check_girth(fabric) catch e { fail Refusal { mistakes: [e] } }
   links = fabric.link_up()
+  prove every ring, others in links.partners { others.size == fabric.link_count(ring) } by {
+    counts_links(fabric, links, ring)
+  }
+
   found = fabric.unmet_links() + overfill.overfull_rings(fabric, links)
   if not found.is_empty() {
     fail Refusal { mistakes: found.sorted_by(it => (it.at.line, it.at.start)) }

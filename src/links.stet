@@ -35,3 +35,26 @@ pub fn Links.add(edit self, a: Size, b: Size) {
   @partners[a].push(b)
   @partners[b].push(a)
 }
+
+pub proof fn counts_partners(links: Links, ring: Size) {
+  require ring < links.partners.size
+  claim links.partners[ring].size
+    == range_list(0, links.partners.size).count(other => links.joins(ring, other))
+
+  counts_below(links, ring, links.partners.size)
+}
+
+proof fn counts_below(links: Links, ring: Size, limit: Size) {
+  require ring < links.partners.size
+  decreases limit
+  claim links.partners[ring].count(other => other < limit)
+    == range_list(0, limit).count(other => links.joins(ring, other))
+
+  if limit > 0 {
+    counts_below(links, ring, limit - 1)
+    others = links.partners[ring]
+    prove others.count(other => other < limit)
+      == others.count(other => other < limit - 1) + others.count_of(limit - 1)
+    prove others.count_of(limit - 1) == Int(links.joins(ring, limit - 1))
+  }
+}

@@ -29,6 +29,11 @@ pub fn capacity(fabric: Fabric, ring: Size) -> Size {
   fabric.chart.fit_table[fit_row(fabric, ring)].holds
 }
 
+// Says whether every ring has room for all the rings that the chart links it with.
+pub spec fn has_room(fabric: Fabric) -> Bool {
+  every ring in 0..fabric.rings.size { fabric.link_count(ring) <= capacity(fabric, ring) }
+}
+
 // Reports each ring of the chart once, at its fullest copy, which is the one to choose a size for.
 pub fn overfull_rings(fabric: Fabric, links: Links) -> List<Mistake> {
   claim result.is_empty()
