@@ -4,6 +4,8 @@ import ./grid { Grid }
 import ./links { Links, counts_partners }
 import ./mistakes { Mistake, Note }
 
+part proofs/fabric
+
 // One ring of the piece: the copy in `cell` of the ring at `position` in that cell's tile.
 pub data Placed { cell: Size, position: Size }
 
@@ -16,6 +18,12 @@ pub type Fabric {
 }
   claim @first_rings.size == @grid.tiles.size
   claim every tile in @grid.tiles { tile < @chart.tiles.size }
+
+  // The numbers go in reading order.
+  claim every cell in 0..=@grid.tiles.size {
+    (@first_rings.get(cell) else @rings.size)
+      == @grid.tiles[..cell].sum(tile => Int(@chart.tiles[tile].rings.size))
+  }
 
   // Each ring of each cell has a number.
   claim every cell, first in @first_rings {
@@ -44,6 +52,7 @@ pub fn Fabric.new(take chart: Chart, take grid: Grid) -> Fabric {
   var rings = List<Placed>(), first_rings = List<Size>()
   for cell, tile in grid.tiles {
     invariant first_rings.size == cell
+    invariant rings.size == grid.tiles[..cell].sum(each => Int(chart.tiles[each].rings.size))
     invariant every ring, placed in rings {
       placed.cell < cell
         and placed.position < chart.tiles[grid.tiles[placed.cell]].rings.size
@@ -81,6 +90,16 @@ pub fn Fabric.ring(self, ring: Size) -> read Ring {
   claim result == @chart.tiles[@grid.tiles[placed.cell]].rings[placed.position]
 
   @tile(@rings[ring].cell).rings[@rings[ring].position]
+}
+
+// A ring's size, as a position in the chart's sizes.
+pub spec fn Fabric.size_of(self, ring: Int) -> Size? {
+  placed = try @rings.get(ring)
+  @chart.tiles[@grid.tiles[placed.cell]].rings[placed.position].size
+}
+
+pub spec fn Fabric.rings_of_size(self, size: Size) -> Int {
+  @grid.tiles.sum(tile => @chart.tiles[tile].rings.count(ring => ring.size == size))
 }
 
 // Names a ring for the maker, as in r2c5.a.
@@ -170,26 +189,6 @@ pub fn Fabric.link_up(self) -> Links {
   }
 
   made
-}
-
-pub proof fn counts_links(fabric: Fabric, links: Links, ring: Size) {
-  require ring < links.partners.size, links.partners.size == fabric.rings.size
-  require every a: Size, b: Size { links.joins(a, b) == fabric.is_linked(a, b) }
-  claim links.partners[ring].size == fabric.link_count(ring)
-
-  counts_partners(links, ring)
-  count_same(
-    range_list(0, fabric.rings.size),
-    other => links.joins(ring, other),
-    other => fabric.is_linked(ring, other),
-  )
-}
-
-// Says whether a link from `a` to `b` is stated before `cell`, or by that cell's first few links.
-spec fn Fabric.is_stated_by(self, cell: Int, link_count: Int, a: Size, b: Size) -> Bool {
-  a < @rings.size and any at, link in @tile(@rings[a].cell).links {
-    @leads(link, a, b) and (@rings[a].cell < cell or (@rings[a].cell == cell and at < link_count))
-  }
 }
 
 // Reports each link of the chart once for each tile that it fails to meet, at the first such cell.

@@ -1,12 +1,14 @@
 // Takes a piece from its chart to its instructions, or to the reasons that it can't be made.
 import ./assembly { Step }
 import ./chart { Chart, Piece }
-import ./fabric { Fabric, counts_links }
+import ./fabric { Fabric, counts_links, counts_sizes }
 import ./layout
 import ./links { Links }
 import ./mistakes { Mistake }
 import ./overfill
 import ./tube
+
+part proofs/instructions
 
 // Only `work_out` makes these, so a piece that failed a check can't be printed.
 pub type Instructions {
@@ -60,11 +62,25 @@ pub fn work_out(chart: Chart, piece: Piece, choice: layout.Choice) -> Instructio
 
 // Counts the rings of each of the chart's sizes.
 pub fn Instructions.totals(self) -> List<Int> {
+  claim result.size == @fabric.chart.sizes.size
+
+  // They're the rings that the list uses, and no ring is left out of them.
+  claim every size, total in result {
+    total == @steps.count(step => @fabric.size_of(step.ring) == size)
+  }
+
+  claim result.sum() == @steps.size
+
+  // They're also what a count of the piece's cells gives, without looking at the list.
+  claim every size, total in result { total == @fabric.rings_of_size(size) } by {
+    counts_each_ring(self, size)
+  }
+
   tally(@steps.map(step => @fabric.ring(step.ring).size), @fabric.chart.sizes.size)
 }
 
 fn tally(used: [Size], size_count: Size) -> List<Int> {
-  claim result.size == size_count
+  claim result.size == size_count and result.sum() == used.size
   claim every size, total in result { total == used.count_of(size) }
 
   var totals = List.filled(size_count, 0)

@@ -1,0 +1,21 @@
+part of instructions
+
+proof fn counts_each_ring(made: Instructions, size: Size) {
+  claim made.steps.count(step => made.fabric.size_of(step.ring) == size)
+    == made.fabric.rings_of_size(size)
+
+  numbers = range_list(0, made.fabric.rings.size)
+  added = made.steps.map(step => Int(step.ring))
+  prove every ring in numbers { numbers.count_of(ring) == 1 }
+  prove every ring in 0..made.fabric.rings.size {
+    added.count_of(ring) == made.steps.map(step => step.ring).count_of(ring)
+  }
+
+  prove every ring in added { 0 <= ring < numbers.size and numbers[ring] == ring }
+  prove is_permutation(added, numbers)
+  prove added.count(ring => made.fabric.size_of(ring) == size)
+    == numbers.count(ring => made.fabric.size_of(ring) == size)
+  prove made.steps.count(step => made.fabric.size_of(step.ring) == size)
+    == numbers.count(ring => made.fabric.size_of(ring) == size)
+  counts_sizes(made.fabric, size, made.fabric.grid.tiles.size)
+}
