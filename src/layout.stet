@@ -1,7 +1,10 @@
 // Unrolls a piece's repeats and nested tiles into a Grid.
-import ./chart { Chart, Count, Dimension, Piece, Repeats, Row }
+import ./chart { Chart, Count, Dimension, Piece, Repeats, Row, Tile }
 import ./grid { Grid }
 import ./mistakes { Mistake, Note, Span }
+import ./shapes
+
+part proofs/layout
 
 // The size that the maker asked for.
 pub data Choice { width: Repeats? = none, height: Repeats? = none }
@@ -14,6 +17,12 @@ fn Choice.of(self, dimension: Dimension) -> Repeats? {
 }
 
 fn Choice.resolve(self, count: Count) -> Repeats {
+  claim if succeeds {
+    result == shapes.repeats(count, self)
+  } else {
+    shapes.repeats(count, self) == 0
+  }
+
   match count {
     :fixed(repeats) => repeats
     :chosen(dimension, at) => @of(dimension)
@@ -23,6 +32,8 @@ fn Choice.resolve(self, count: Count) -> Repeats {
 
 // To ignore a size would give the maker a different piece from the one they asked for.
 fn Choice.check_used(self, piece: Piece) {
+  claim succeeds == shapes.uses_choice(piece, self)
+
   counts = piece.rows.flat_map(row => row.runs.map(run => run.count) + [row.count])
   for dimension in Dimension.all {
     is_used = counts.any(count => count is :chosen(used, _) and used == dimension)
@@ -35,7 +46,7 @@ fn Choice.check_used(self, piece: Piece) {
 }
 
 // A rectangle's size in cells.
-data Extent { width: Size, height: Size }
+pub data Extent { width: Size, height: Size } where width >= 1, height >= 1
 
 // No list can be longer than this.
 const max_cells = 1 << 48
@@ -44,17 +55,19 @@ const max_cells = 1 << 48
 data Placement { tile: Size, cell: Size }
 
 pub fn lay_out(chart: Chart, piece: Piece, choice: Choice) -> Grid {
-  choice.check_used(piece)
-  var extents = List<Extent>()
-  for tile in chart.tiles {
-    if tile.rows.is_empty() {
-      extents.push(Extent { width: 1, height: 1 })
-    } else {
-      extents.push(measure(tile.rows, extents, choice))
-    }
+  // It's refused only for its shape, or for a size that's missing or unused.
+  claim succeeds == (shapes.piece_extent(chart, piece, choice) is not none)
+  claim if succeeds {
+    shapes.piece_extent(chart, piece, choice)
+        == Extent { width: result.width, height: result.height }
+      and result.seams == piece.seams
   }
 
+  choice.check_used(piece)
+  extents = measure_tiles(chart.tiles, choice)
   Extent { width, height } = measure(piece.rows, extents, choice)
+
+  proof all_measured(chart.tiles, extents, choice)
 
   // Nested tiles wait on a list and not on the stack, so they can be nested to any depth.
   var tiles: List<Size> = List.filled(width * height, 0), waiting = List<Placement>()
@@ -71,11 +84,48 @@ pub fn lay_out(chart: Chart, piece: Piece, choice: Choice) -> Grid {
   Grid { width, height, tiles, seams: piece.seams }
 }
 
+fn measure_tiles(tiles: [Tile], choice: Choice) -> List<Extent> {
+  claim if succeeds {
+    shapes.extents_of(tiles, choice) == result[..]
+  } else {
+    shapes.extents_of(tiles, choice) is none
+  }
+
+  var extents = List<Extent>()
+  for done, tile in tiles {
+    invariant shapes.extents_of(tiles[..done], choice) == extents[..]
+
+    proof stays_misshapen(tiles, done + 1, choice)
+    prove identical(tiles[..done + 1][..done], tiles[..done])
+    if tile.rows.is_empty() {
+      extents.push(Extent { width: 1, height: 1 })
+    } else {
+      extents.push(measure(tile.rows, extents, choice))
+    }
+  }
+
+  extents
+}
+
 // Fails unless the rows make a rectangle. `extents` has those of the tiles that they use.
 fn measure(rows: [Row], extents: [Extent], choice: Choice) -> Extent {
+  claim if succeeds {
+    shapes.rectangle(rows, extents, choice) == result
+  } else {
+    shapes.rectangle(rows, extents, choice) is none
+  }
+
   width = measure_row(rows[0], extents, choice).width
   var height: Size = 0
-  for row in rows {
+  for done, row in rows {
+    invariant height == shapes.height_of(rows[..done], extents, choice)
+    invariant shapes.line_up(rows[..done], width, extents, choice)
+    invariant width * height <= max_cells
+
+    prove shapes.height_of(rows[..done + 1], extents, choice)
+      == height + shapes.repeats(row.count, choice) * shapes.band_height(row, extents)
+    prove shapes.height_of(rows[..done + 1], extents, choice)
+      <= shapes.height_of(rows, extents, choice)
     extent = measure_row(row, extents, choice)
     if extent.width != width {
       fail Mistake {
@@ -94,10 +144,19 @@ fn measure(rows: [Row], extents: [Extent], choice: Choice) -> Extent {
 
 // Measures one copy of a row.
 fn measure_row(row: Row, extents: [Extent], choice: Choice) -> Extent {
+  spec exact_width = shapes.width_of(row.runs, extents, choice)
+  claim succeeds == (shapes.is_level(row, extents, choice) and exact_width <= max_cells)
+  claim if succeeds {
+    result.width == exact_width and result.height == shapes.band_height(row, extents)
+  }
+
   first = row.runs[0]
   height = extents[first.tile].height
   var width: Size = 0
-  for run in row.runs {
+  for done, run in row.runs {
+    invariant width == shapes.width_of(row.runs[..done], extents, choice) and width <= max_cells
+
+    prove shapes.width_of(row.runs[..done + 1], extents, choice) <= exact_width
     extent = extents[run.tile]
     if extent.height != height {
       fail Mistake {
@@ -133,6 +192,9 @@ fn place_rows(
   extents: [Extent],
   choice: Choice,
 ) {
+  proved require shapes.rectangle(rows, extents, choice) is not none
+  claim never fails
+
   var row_start = corner
   for row in rows {
     for _ in 0..choice.resolve(row.count) {

@@ -1,0 +1,92 @@
+// What a chart's rows and repeats mean. Nothing here runs: layout.stet is proved to agree with it.
+import ./chart { Chart, Count, Dimension, Piece, Row, Run, Tile }
+import ./layout { Choice, Extent }
+
+// A count that wasn't chosen is 0.
+pub spec fn repeats(count: Count, choice: Choice) -> Int {
+  claim result >= 0
+
+  match count {
+    :fixed(times) => times
+    :chosen(:width, _) => choice.width else 0
+    :chosen(:height, _) => choice.height else 0
+  }
+}
+
+pub spec fn stretches(piece: Piece, dimension: Dimension) -> Bool {
+  any row in piece.rows {
+    is_chosen(row.count, dimension) or any run in row.runs { is_chosen(run.count, dimension) }
+  }
+}
+
+pub spec fn is_chosen(count: Count, dimension: Dimension) -> Bool {
+  count is :chosen(chosen, _) and chosen == dimension
+}
+
+pub spec fn uses_choice(piece: Piece, choice: Choice) -> Bool {
+  (choice.width is none or stretches(piece, :width))
+    and (choice.height is none or stretches(piece, :height))
+}
+
+// Here and below, `extents` has the extent of each tile that the rows may use.
+pub spec fn width_of(runs: [Run], extents: [Extent], choice: Choice) -> Int {
+  claim result >= 0
+
+  runs.sum(run => repeats(run.count, choice) * (extents.get(run.tile)?.width else 0))
+}
+
+// The height of one copy of a row.
+pub spec fn band_height(row: Row, extents: [Extent]) -> Int {
+  claim result >= 0
+
+  first = row.runs.first() else return 0
+  extents.get(first.tile)?.height else 0
+}
+
+pub spec fn height_of(rows: [Row], extents: [Extent], choice: Choice) -> Int {
+  claim result >= 0
+
+  rows.sum(row => repeats(row.count, choice) * band_height(row, extents))
+}
+
+pub spec fn is_level(row: Row, extents: [Extent], choice: Choice) -> Bool {
+  row.runs.size > 0 and every run in row.runs {
+    run.tile < extents.size
+      and extents[run.tile].height == band_height(row, extents)
+      and repeats(run.count, choice) > 0
+  }
+}
+
+// Says whether each row is level, and has this width.
+pub spec fn line_up(rows: [Row], width: Int, extents: [Extent], choice: Choice) -> Bool {
+  every row in rows {
+    is_level(row, extents, choice)
+      and width_of(row.runs, extents, choice) == width
+      and repeats(row.count, choice) > 0
+  }
+}
+
+// Returns none unless the rows make a rectangle, of no more cells than a list can hold.
+pub spec fn rectangle(rows: [Row], extents: [Extent], choice: Choice) -> Extent? {
+  width = width_of((try rows.first()).runs, extents, choice)
+  height = height_of(rows, extents, choice)
+  if not line_up(rows, width, extents, choice) { return none }
+  if width < 1 or height < 1 or width * height > 1 << 48 { return none }
+  Extent { width, height }
+}
+
+// Returns each tile's extent, or none if any of them isn't a rectangle.
+pub spec fn extents_of(tiles: [Tile], choice: Choice) -> [Extent]? {
+  claim if result is some(extents) { extents.size == tiles.size }
+
+  last = tiles.last() else return []
+  earlier = try extents_of(tiles[..tiles.size - 1], choice)
+  if last.rows.is_empty() { return earlier + [Extent { width: 1, height: 1 }] }
+  earlier + [try rectangle(last.rows, earlier, choice)]
+}
+
+// Returns none if the piece can't be laid out at the chosen size.
+pub spec fn piece_extent(chart: Chart, piece: Piece, choice: Choice) -> Extent? {
+  if not uses_choice(piece, choice) { return none }
+  rectangle(piece.rows, try extents_of(chart.tiles, choice), choice)
+}
