@@ -1,8 +1,8 @@
 // Unrolls a piece's repeats and nested tiles into a Grid.
-import ./chart { Chart, Count, Dimension, Piece, Repeats, Row, Tile }
+import ./chart { Chart, Count, Dimension, Piece, Repeats, Row, Run, Tile }
 import ./grid { Grid }
 import ./mistakes { Mistake, Note, Span }
-import ./shapes
+import ./shapes { Spot }
 
 part proofs/layout
 
@@ -51,17 +51,13 @@ pub data Extent { width: Size, height: Size } where width >= 1, height >= 1
 // No list can be longer than this.
 const max_cells = 1 << 48
 
-// A tile whose top left corner is at `cell`.
-data Placement { tile: Size, cell: Size }
+// A tile, and the cell of its top left corner.
+data Placement { tile: Size, top: Size, left: Size }
 
 pub fn lay_out(chart: Chart, piece: Piece, choice: Choice) -> Grid {
   // It's refused only for its shape, or for a size that's missing or unused.
   claim succeeds == (shapes.piece_extent(chart, piece, choice) is not none)
-  claim if succeeds {
-    shapes.piece_extent(chart, piece, choice)
-        == Extent { width: result.width, height: result.height }
-      and result.seams == piece.seams
-  }
+  claim if succeeds { shapes.is_laid_out(result, chart, piece, choice) }
 
   choice.check_used(piece)
   extents = measure_tiles(chart.tiles, choice)
@@ -71,14 +67,42 @@ pub fn lay_out(chart: Chart, piece: Piece, choice: Choice) -> Grid {
 
   // Nested tiles wait on a list and not on the stack, so they can be nested to any depth.
   var tiles: List<Size> = List.filled(width * height, 0), waiting = List<Placement>()
-  place_rows(edit waiting, piece.rows, 0, width, extents, choice)
-  while waiting.pop() is some(next) {
+  place_rows(edit waiting, piece.rows, 0, 0, extents, choice)
+  loop {
+    // A cell has its tile already, or else it gets it from a tile that's waiting.
+    invariant tiles.size == width * height
+    invariant every y: Size, x: Size {
+      if covering(waiting, extents, y, x) is some(spot) {
+        y < height
+          and x < width
+          and shapes.innermost(spot, chart.tiles, extents, choice)
+            == shapes.tile_at(chart, piece, choice, y, x)
+      } else {
+        if y < height and x < width {
+          shapes.tile_at(chart, piece, choice, y, x) == tiles[y * width + x]
+        }
+      }
+    }
+
+    spec before = waiting
+    next = waiting.pop() else break
+    prove every y: Size, x: Size {
+      covering(before, extents, y, x)
+        == (covering(waiting, extents, y, x) else spot_of(next, extents, y, x))
+    }
+
     rows = chart.tiles[next.tile].rows
     if rows.is_empty() {
-      tiles[next.cell] = next.tile
+      prove covering(before, extents, next.top, next.left) is not none
+      prove next.left < width
+      tiles[next.top * width + next.left] = next.tile
     } else {
-      place_rows(edit waiting, rows, next.cell, width, extents, choice)
+      place_rows(edit waiting, rows, next.top, next.left, extents, choice)
     }
+  }
+
+  prove every cell in 0..tiles.size {
+    covering(waiting, extents, cell / width, cell % width) is none
   }
 
   Grid { width, height, tiles, seams: piece.seams }
@@ -187,26 +211,108 @@ fn cells(count: Size) -> Text { count.with_noun("cell") }
 fn place_rows(
   edit waiting: List<Placement>,
   rows: [Row],
-  corner: Size,
-  grid_width: Size,
+  top: Size,
+  left: Size,
   extents: [Extent],
   choice: Choice,
 ) {
   proved require shapes.rectangle(rows, extents, choice) is not none
+  spec width = shapes.width_of(rows[0].runs, extents, choice)
   claim never fails
+  claim every y: Size, x: Size {
+    covering(waiting, extents, y, x)
+      == (covering(old waiting, extents, y, x)
+        else in_rows(rows, width, extents, choice, y - top, x - left))
+  }
 
-  var row_start = corner
-  for row in rows {
-    for _ in 0..choice.resolve(row.count) {
-      var cell = row_start
-      for run in row.runs {
-        for _ in 0..choice.resolve(run.count) {
-          waiting.push(Placement { tile: run.tile, cell })
-          cell += extents[run.tile].width
-        }
+  claim every y in 0..shapes.height_of(rows, extents, choice) {
+    every x in 0..width { shapes.spot_in_rows(rows, extents, choice, y, x) is not none }
+  } by {
+    rows_leave_no_gap(rows, width, extents, choice, y, x)
+  }
+
+  var row_top = top
+  for done, row in rows {
+    invariant row_top == top + shapes.height_of(rows[..done], extents, choice)
+    invariant every y: Size, x: Size {
+      covering(waiting, extents, y, x)
+        == (covering(old waiting, extents, y, x)
+          else in_rows(rows[..done], width, extents, choice, y - top, x - left))
+    }
+
+    spec before = waiting
+    spec start = row_top
+    height = extents[row.runs[0].tile].height
+    for copies in 0..choice.resolve(row.count) {
+      invariant row_top == start + copies * height
+      invariant every y: Size, x: Size {
+        covering(waiting, extents, y, x)
+          == (covering(before, extents, y, x)
+            else if start <= y < row_top {
+              in_runs(row.runs, height, extents, choice, (y - start) % height, x - left)
+            } else {
+              none
+            })
       }
 
-      row_start += extents[row.runs[0].tile].height * grid_width
+      prove every y in row_top..row_top + height { (y - start) % height == y - row_top }
+      place_runs(edit waiting, row, row_top, left, extents, choice)
+      row_top += height
     }
+
+    prove identical(rows[..done + 1][..done], rows[..done])
+    prove row_top == top + shapes.height_of(rows[..done + 1], extents, choice)
+  }
+}
+
+// Places one copy of a row.
+fn place_runs(
+  edit waiting: List<Placement>,
+  row: Row,
+  top: Size,
+  left: Size,
+  extents: [Extent],
+  choice: Choice,
+) {
+  proved require shapes.is_level(row, extents, choice)
+  spec height = shapes.band_height(row, extents)
+  claim never fails
+  claim every y: Size, x: Size {
+    covering(waiting, extents, y, x)
+      == (covering(old waiting, extents, y, x)
+        else in_runs(row.runs, height, extents, choice, y - top, x - left))
+  }
+
+  var run_left = left
+  for done, run in row.runs {
+    invariant run_left == left + shapes.width_of(row.runs[..done], extents, choice)
+    invariant every y: Size, x: Size {
+      covering(waiting, extents, y, x)
+        == (covering(old waiting, extents, y, x)
+          else in_runs(row.runs[..done], height, extents, choice, y - top, x - left))
+    }
+
+    spec before = waiting
+    spec start = run_left
+    width = extents[run.tile].width
+    for copies in 0..choice.resolve(run.count) {
+      invariant run_left == start + copies * width
+      invariant every y: Size, x: Size {
+        covering(waiting, extents, y, x)
+          == (covering(before, extents, y, x)
+            else if top <= y < top + height and start <= x < run_left {
+              Spot { tile: run.tile, row: y - top, column: (x - start) % width }
+            } else {
+              none
+            })
+      }
+
+      prove every x in run_left..run_left + width { (x - start) % width == x - run_left }
+      waiting.push(Placement { tile: run.tile, top, left: run_left })
+      run_left += width
+    }
+
+    prove identical(row.runs[..done + 1][..done], row.runs[..done])
+    prove run_left == left + shapes.width_of(row.runs[..done + 1], extents, choice)
   }
 }

@@ -1,5 +1,6 @@
 // What a chart's rows and repeats mean. Nothing here runs: layout.stet is proved to agree with it.
 import ./chart { Chart, Count, Dimension, Piece, Row, Run, Tile }
+import ./grid { Grid }
 import ./layout { Choice, Extent }
 
 // A count that wasn't chosen is 0.
@@ -89,4 +90,79 @@ pub spec fn extents_of(tiles: [Tile], choice: Choice) -> [Extent]? {
 pub spec fn piece_extent(chart: Chart, piece: Piece, choice: Choice) -> Extent? {
   if not uses_choice(piece, choice) { return none }
   rectangle(piece.rows, try extents_of(chart.tiles, choice), choice)
+}
+
+// A cell of a tile, counted from that tile's top left corner.
+pub spec data Spot { tile: Size, row: Int, column: Int }
+
+// Finds which tile of a row covers a column, and where. Runs go from west to east.
+pub spec fn spot_in_runs(
+  runs: [Run],
+  extents: [Extent],
+  choice: Choice,
+  row: Int,
+  column: Int,
+) -> Spot? {
+  claim if result is some(spot) {
+    any run in runs { run.tile == spot.tile }
+  }
+
+  last = try runs.last()
+  earlier = runs[..runs.size - 1]
+  start = width_of(earlier, extents, choice)
+  if column < start { return spot_in_runs(earlier, extents, choice, row, column) }
+  Spot { tile: last.tile, row, column: (column - start) % (try extents.get(last.tile)).width }
+}
+
+// Rows go from north to south.
+pub spec fn spot_in_rows(
+  rows: [Row],
+  extents: [Extent],
+  choice: Choice,
+  row: Int,
+  column: Int,
+) -> Spot? {
+  claim if result is some(spot) {
+    any each in rows {
+      any run in each.runs { run.tile == spot.tile }
+    }
+  }
+
+  last = try rows.last()
+  earlier = rows[..rows.size - 1]
+  start = height_of(earlier, extents, choice)
+  if row < start { return spot_in_rows(earlier, extents, choice, row, column) }
+  height = band_height(last, extents)
+  if height == 0 { return none }
+  spot_in_runs(last.runs, extents, choice, (row - start) % height, column)
+}
+
+// Goes down through nested tiles to the tile of rings.
+pub spec fn innermost(spot: Spot, tiles: [Tile], extents: [Extent], choice: Choice) -> Size? {
+  decreases spot.tile
+
+  rows = (try tiles.get(spot.tile)).rows
+  if rows.is_empty() { return spot.tile }
+  inner = try spot_in_rows(rows, extents, choice, spot.row, spot.column)
+  if inner.tile < spot.tile { innermost(inner, tiles, extents, choice) } else { none }
+}
+
+// Returns the tile of rings that the chart puts in a cell of the piece.
+pub spec fn tile_at(chart: Chart, piece: Piece, choice: Choice, row: Int, column: Int) -> Size? {
+  extents = try extents_of(chart.tiles, choice)
+  innermost(
+    try spot_in_rows(piece.rows, extents, choice, row, column),
+    chart.tiles,
+    extents,
+    choice,
+  )
+}
+
+// Says whether the grid is this piece, at this size.
+pub spec fn is_laid_out(grid: Grid, chart: Chart, piece: Piece, choice: Choice) -> Bool {
+  piece_extent(chart, piece, choice) == Extent { width: grid.width, height: grid.height }
+    and grid.seams == piece.seams
+    and every cell, tile in grid.tiles {
+      tile_at(chart, piece, choice, cell / grid.width, cell % grid.width) == tile
+    }
 }

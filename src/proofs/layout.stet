@@ -60,3 +60,79 @@ proof fn later_tiles_are_ignored(rows: [Row], few: [Extent], all: [Extent], choi
 
   prove shapes.height_of(rows, all, choice) == shapes.height_of(rows, few, choice)
 }
+
+// Finds the placement that will be the last to fill a cell, which is the first in the list.
+spec fn covering(waiting: [Placement], extents: [Extent], y: Int, x: Int) -> Spot? {
+  last = try waiting.last()
+  covering(waiting[..waiting.size - 1], extents, y, x) else spot_of(last, extents, y, x)
+}
+
+spec fn spot_of(placed: Placement, extents: [Extent], y: Int, x: Int) -> Spot? {
+  extent = try extents.get(placed.tile)
+  (row, column) = (y - placed.top, x - placed.left)
+  if 0 <= row < extent.height and 0 <= column < extent.width {
+    Spot { tile: placed.tile, row, column }
+  } else {
+    none
+  }
+}
+
+// These two return none for a cell that's outside the runs or the rows.
+spec fn in_runs(
+  runs: [Run],
+  height: Int,
+  extents: [Extent],
+  choice: Choice,
+  y: Int,
+  x: Int,
+) -> Spot? {
+  is_inside = 0 <= y < height and 0 <= x < shapes.width_of(runs, extents, choice)
+  if is_inside { shapes.spot_in_runs(runs, extents, choice, y, x) } else { none }
+}
+
+spec fn in_rows(
+  rows: [Row],
+  width: Int,
+  extents: [Extent],
+  choice: Choice,
+  y: Int,
+  x: Int,
+) -> Spot? {
+  is_inside = 0 <= y < shapes.height_of(rows, extents, choice) and 0 <= x < width
+  if is_inside { shapes.spot_in_rows(rows, extents, choice, y, x) } else { none }
+}
+
+proof fn runs_leave_no_gap(runs: [Run], extents: [Extent], choice: Choice, y: Int, x: Int) {
+  require 0 <= x < shapes.width_of(runs, extents, choice)
+  require every run in runs { run.tile < extents.size }
+  claim shapes.spot_in_runs(runs, extents, choice, y, x) is not none
+}
+
+proof fn rows_leave_no_gap(
+  rows: [Row],
+  width: Int,
+  extents: [Extent],
+  choice: Choice,
+  y: Int,
+  x: Int,
+) {
+  require shapes.line_up(rows, width, extents, choice)
+  require 0 <= y < shapes.height_of(rows, extents, choice), 0 <= x < width
+  decreases rows.size
+  claim shapes.spot_in_rows(rows, extents, choice, y, x) is not none
+
+  earlier = rows[..rows.size - 1]
+  last = rows[rows.size - 1]
+  start = shapes.height_of(earlier, extents, choice)
+  if y < start {
+    rows_leave_no_gap(earlier, width, extents, choice, y, x)
+  } else {
+    runs_leave_no_gap(
+      last.runs,
+      extents,
+      choice,
+      (y - start) % shapes.band_height(last, extents),
+      x,
+    )
+  }
+}
