@@ -6,6 +6,7 @@ import ./layout
 import ./links { Links }
 import ./mistakes { Mistake }
 import ./overfill
+import ./shapes
 import ./tube
 
 part proofs/instructions
@@ -37,7 +38,25 @@ pub type Instructions {
 
 pub data Refusal { mistakes: List<Mistake> }
 
+pub spec fn is_sound(fabric: Fabric) -> Bool {
+  fabric.joins_up() and overfill.has_room(fabric) and tube.keeps_links_apart(fabric)
+}
+
 pub fn work_out(chart: Chart, piece: Piece, choice: layout.Choice) -> Instructions {
+  // It's the piece that was asked for, from this chart, at this size and with its seams.
+  claim if succeeds {
+    identical(result.fabric.chart, chart)
+      and result.name == piece.name.text
+      and shapes.is_laid_out(result.fabric.grid, chart, piece, choice)
+  }
+
+  // A piece that can be laid out is accepted just when it's sound, and a refusal has a reason.
+  claim if shapes.piece_extent(chart, piece, choice) is not none {
+    succeeds == is_sound(Fabric(chart, layout.lay_out(chart, piece, choice)))
+  }
+
+  claim if fails Refusal { mistakes } { mistakes.size > 0 }
+
   // The steps are in the order that `plan` gives.
   claim if succeeds {
     result.links == result.fabric.link_up() and result.steps == assembly.plan(result.links)
