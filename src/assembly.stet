@@ -11,6 +11,19 @@ pub spec fn times_through(step: Step, ring: Size, other: Size) -> Int {
   if step.ring == ring { step.through.count_of(other) } else { 0 }
 }
 
+// Says whether no link leads from these rings to any other.
+pub spec fn is_finished(links: Links, rings: [Size]) -> Bool {
+  every ring in rings {
+    every other: Size {
+      if links.joins(ring, other) { rings.has(other) }
+    }
+  }
+}
+
+spec fn touches(links: Links, rings: [Size], ring: Size) -> Bool {
+  any other in rings { links.joins(ring, other) }
+}
+
 pub fn plan(links: Links) -> List<Step> {
   // Each ring is added once.
   claim result.size == links.partners.size
@@ -25,6 +38,11 @@ pub fn plan(links: Links) -> List<Step> {
     every other in step.through { result[..at].any(earlier => earlier.ring == other) }
   }
 
+  // A ring is only left loose when the work so far has all its links, and so is a finished part.
+  claim every at, step in result {
+    if step.through.is_empty() { is_finished(links, result.map(each => each.ring)[..at]) }
+  }
+
   order = choose_order(links)
   var steps = List<Step>(), is_added = List.filled(links.partners.size, false)
   for at, ring in order {
@@ -36,6 +54,10 @@ pub fn plan(links: Links) -> List<Step> {
 
     invariant every done, step in steps {
       every other in step.through { order[..done].has(other) }
+    }
+
+    invariant every done, step in steps {
+      if step.through.is_empty() { not touches(links, order[..done], order[done]) }
     }
 
     // A ring is in the order only once, so it hasn't been added yet.
@@ -65,22 +87,47 @@ fn choose_order(links: Links) -> List<Size> {
   claim result.size == links.partners.size
   claim every ring in result { ring < links.partners.size }
   claim every ring in 0..links.partners.size { result.count_of(ring) == 1 }
+  claim every at, ring in result {
+    touches(links, result[..at], ring) or is_finished(links, result[..at])
+  }
 
   var order = List<Size>(), is_added = List.filled(links.partners.size, false)
   var within_reach = Heap<Size>()
   for start in 0..links.partners.size {
     invariant every ring in 0..start { is_added[ring] }
+    invariant within_reach.items().is_empty() and is_finished(links, order)
+    invariant every at, each in order {
+      touches(links, order[..at], each) or is_finished(links, order[..at])
+    }
 
     var ring: Size = start
     loop {
       invariant is_added[start] or ring == start
       invariant order.size == is_added.count(added => added)
       invariant every each, added in is_added { order.count_of(each) == Int(added) }
+      invariant every at, each in order {
+        touches(links, order[..at], each) or is_finished(links, order[..at])
+      }
+
+      invariant touches(links, order, ring) or is_finished(links, order)
+      invariant every each in within_reach.items() { touches(links, order, each) }
+      invariant every each in order {
+        every other in links.partners[each] {
+          other == ring or is_added[other] or within_reach.items().has(other)
+        }
+      }
 
       if not is_added[ring] {
         is_added[ring] = true
         order.push(ring)
-        for other in links.partners[ring] {
+        spec before = within_reach.items()
+        for done, other in links.partners[ring] {
+          invariant every each in within_reach.items() { touches(links, order, each) }
+          invariant every each in before { within_reach.items().has(each) }
+          invariant every each in links.partners[ring][..done] {
+            is_added[each] or within_reach.items().has(each)
+          }
+
           if not is_added[other] { within_reach.push(other, (a, b) => a < b) }
         }
       }

@@ -30,6 +30,17 @@ pub fn Dimensions.ratio_text(self) -> Text {
 
 pub fn Measure.short_text(self) -> Text { @text().without_trailing_zeros() }
 
+// Says whether no ratio is given twice, and a higher ratio never holds fewer rings.
+pub spec fn is_consistent(rows: [Row]) -> Bool {
+  every i, lower in rows {
+    every j, higher in rows {
+      if i != j and lower.ratio <= higher.ratio {
+        lower.ratio < higher.ratio and lower.holds <= higher.holds
+      }
+    }
+  }
+}
+
 // Returns the position of the row that applies to a ring, which is the one with the highest ratio
 // that the ring reaches. The rows may be in any order.
 pub fn find_row(rows: [Row], ring: Dimensions) -> Size? {

@@ -6,6 +6,8 @@ import ./links { Links }
 import ./mistakes { Mistake, Note }
 
 fn size_of(fabric: Fabric, ring: Size) -> read RingSize {
+  claim fabric.size_of(ring) is some(size) and result == fabric.chart.sizes[size]
+
   fabric.chart.sizes[fabric.ring(ring).size]
 }
 

@@ -43,6 +43,8 @@ pub fn split_lines(text: Str) -> List<Str> {
 }
 
 pub fn parse(lines: [Str]) -> Chart {
+  claim if succeeds { has_usable_table(result) }
+
   var parser = Parser { lines }
   loop {
     var line = parser.next_line() else break
@@ -254,11 +256,36 @@ fn repeat_count(edit line: Line, block: Block) -> Count {
   :fixed(Repeats.of(number) else fail word.is_not(wanted))
 }
 
+pub spec fn has_usable_table(chart: Chart) -> Bool {
+  fit.is_consistent(chart.fit_table) and every size in chart.sizes {
+    any row in chart.fit_table { fit.reaches(size.dimensions, row.ratio) }
+  }
+}
+
 // A ring between two rows gets the lower one, which is only safe if the counts never fall.
 fn check_fit_table(chart: Chart) {
+  claim succeeds == has_usable_table(chart)
+
   rows = chart.fit_table
   rising = List.filled_by(rows.size, at => at).sorted_by(at => rows[at].ratio.units)
+  prove rising.size == rows.size
+  prove every at in rising { at < rows.size }
+  prove every at in 0..rows.size { rising.has(at) }
+  prove every i, a in rising {
+    every j, b in rising {
+      if i < j { a != b and rows[a].ratio <= rows[b].ratio }
+    }
+  }
+
   for step in 1..rising.size {
+    invariant every i, a in rising {
+      every j, b in rising {
+        if i < j < step {
+          rows[a].ratio < rows[b].ratio and rows[a].holds <= rows[b].holds
+        }
+      }
+    }
+
     (lower, higher) = (rising[step - 1], rising[step])
     message = if rows[lower].ratio == rows[higher].ratio {
       "the table already has this ratio"
