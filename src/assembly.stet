@@ -56,10 +56,6 @@ pub fn plan(links: Links) -> List<Step> {
       every other in step.through { order[..done].has(other) }
     }
 
-    invariant every done, step in steps {
-      if step.through.is_empty() { not touches(links, order[..done], order[done]) }
-    }
-
     // A ring is in the order only once, so it hasn't been added yet.
     prove order.count_of(ring) == order[..at].count_of(ring) + order[at..].count_of(ring)
     prove not is_added[ring]

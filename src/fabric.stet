@@ -63,13 +63,6 @@ pub fn Fabric.new(take chart: Chart, take grid: Grid) -> Fabric {
     spec before = rings
     for position in 0..chart.tiles[tile].rings.size {
       invariant rings.size == before.size + position
-      invariant every ring, placed in rings {
-        if ring < before.size {
-          placed == before[ring]
-        } else {
-          placed.cell == cell and placed.position == ring - before.size
-        }
-      }
 
       rings.push(Placed { cell, position })
     }
@@ -173,13 +166,11 @@ pub fn Fabric.link_up(self) -> Links {
 
   var made = Links(@rings.size)
   for cell in 0..@grid.tiles.size {
-    invariant made.partners.size == @rings.size
     invariant every a: Size, b: Size {
       made.joins(a, b) == (@is_stated_by(cell, 0, a, b) or @is_stated_by(cell, 0, b, a))
     }
 
     for done, link in @tile(cell).links {
-      invariant made.partners.size == @rings.size
       invariant every a: Size, b: Size {
         made.joins(a, b) == (@is_stated_by(cell, done, a, b) or @is_stated_by(cell, done, b, a))
       }
@@ -197,6 +188,7 @@ pub fn Fabric.unmet_links(self) -> List<Mistake> {
 
   var found = Map<(mistakes.Span, Size), Mistake>()
   for cell in 0..@grid.tiles.size {
+    // Nothing has been found unless an earlier cell has an unmet link.
     invariant found.is_empty() == every earlier in 0..cell {
       every link in @tile(earlier).links { not @is_unmet(earlier, link) }
     }

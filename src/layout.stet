@@ -119,8 +119,6 @@ fn measure_tiles(tiles: [Tile], choice: Choice) -> List<Extent> {
   for done, tile in tiles {
     invariant shapes.extents_of(tiles[..done], choice) == extents[..]
 
-    proof stays_misshapen(tiles, done + 1, choice)
-    prove identical(tiles[..done + 1][..done], tiles[..done])
     if tile.rows.is_empty() {
       extents.push(Extent { width: 1, height: 1 })
     } else {
@@ -180,7 +178,6 @@ fn measure_row(row: Row, extents: [Extent], choice: Choice) -> Extent {
   for done, run in row.runs {
     invariant width == shapes.width_of(row.runs[..done], extents, choice) and width <= max_cells
 
-    prove shapes.width_of(row.runs[..done + 1], extents, choice) <= exact_width
     extent = extents[run.tile]
     if extent.height != height {
       fail Mistake {
@@ -219,6 +216,8 @@ fn place_rows(
   proved require shapes.rectangle(rows, extents, choice) is not none
   spec width = shapes.width_of(rows[0].runs, extents, choice)
   claim never fails
+
+  // The new placements cover just the rows' rectangle, and leave no gap in it.
   claim every y: Size, x: Size {
     covering(waiting, extents, y, x)
       == (covering(old waiting, extents, y, x)
@@ -255,13 +254,9 @@ fn place_rows(
             })
       }
 
-      prove every y in row_top..row_top + height { (y - start) % height == y - row_top }
       place_runs(edit waiting, row, row_top, left, extents, choice)
       row_top += height
     }
-
-    prove identical(rows[..done + 1][..done], rows[..done])
-    prove row_top == top + shapes.height_of(rows[..done + 1], extents, choice)
   }
 }
 
@@ -286,6 +281,8 @@ fn place_runs(
   var run_left = left
   for done, run in row.runs {
     invariant run_left == left + shapes.width_of(row.runs[..done], extents, choice)
+
+    // The runs so far cover just their own part of the row.
     invariant every y: Size, x: Size {
       covering(waiting, extents, y, x)
         == (covering(old waiting, extents, y, x)
@@ -307,12 +304,8 @@ fn place_runs(
             })
       }
 
-      prove every x in run_left..run_left + width { (x - start) % width == x - run_left }
       waiting.push(Placement { tile: run.tile, top, left: run_left })
       run_left += width
     }
-
-    prove identical(row.runs[..done + 1][..done], row.runs[..done])
-    prove run_left == left + shapes.width_of(row.runs[..done + 1], extents, choice)
   }
 }

@@ -55,6 +55,5 @@ proof fn counts_below(links: Links, ring: Size, limit: Size) {
     others = links.partners[ring]
     prove others.count(other => other < limit)
       == others.count(other => other < limit - 1) + others.count_of(limit - 1)
-    prove others.count_of(limit - 1) == Int(links.joins(ring, limit - 1))
   }
 }

@@ -268,14 +268,7 @@ fn check_fit_table(chart: Chart) {
 
   rows = chart.fit_table
   rising = List.filled_by(rows.size, at => at).sorted_by(at => rows[at].ratio.units)
-  prove rising.size == rows.size
-  prove every at in rising { at < rows.size }
   prove every at in 0..rows.size { rising.has(at) }
-  prove every i, a in rising {
-    every j, b in rising {
-      if i < j { a != b and rows[a].ratio <= rows[b].ratio }
-    }
-  }
 
   for step in 1..rising.size {
     invariant every i, a in rising {

@@ -41,7 +41,6 @@ pub fn check_girth(fabric: Fabric) {
   var seen = Map<(Size, Size), Reach>()
   for cell in 0..grid.tiles.size {
     invariant has_seen(fabric, seen, cell, 0)
-    invariant every pair, reach in seen { is_stated(fabric, pair.0, pair.1, reach) }
 
     for done, link in fabric.tile(cell).links {
       invariant has_seen(fabric, seen, cell, done)

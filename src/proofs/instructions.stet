@@ -15,7 +15,5 @@ proof fn counts_each_ring(made: Instructions, size: Size) {
   prove is_permutation(added, numbers)
   prove added.count(ring => made.fabric.size_of(ring) == size)
     == numbers.count(ring => made.fabric.size_of(ring) == size)
-  prove made.steps.count(step => made.fabric.size_of(step.ring) == size)
-    == numbers.count(ring => made.fabric.size_of(ring) == size)
   counts_sizes(made.fabric, size, made.fabric.grid.tiles.size)
 }

@@ -1,15 +1,5 @@
 part of layout
 
-proof fn stays_misshapen(tiles: [Tile], count: Size, choice: Choice) {
-  require count <= tiles.size
-  decreases tiles.size
-  claim if shapes.extents_of(tiles[..count], choice) is none {
-    shapes.extents_of(tiles, choice) is none
-  }
-
-  if count < tiles.size { stays_misshapen(tiles[..tiles.size - 1], count, choice) }
-}
-
 // Says whether each tile has its extent in the whole list, and only uses tiles before it.
 spec fn are_measured(tiles: [Tile], extents: [Extent], choice: Choice) -> Bool {
   extents.size == tiles.size and every at, tile in tiles {
@@ -40,7 +30,6 @@ proof fn all_measured(tiles: [Tile], extents: [Extent], choice: Choice) {
         shapes.rectangle(tile.rows, extents, choice) == extents[at] and uses_first(tile.rows, at)
       }
     } by {
-      prove shapes.rectangle(tile.rows, extents[..last], choice) == extents[at]
       later_tiles_are_ignored(tile.rows, extents[..last], extents, choice)
     }
   }
@@ -57,8 +46,6 @@ proof fn later_tiles_are_ignored(rows: [Row], few: [Extent], all: [Extent], choi
   prove every row in rows {
     shapes.width_of(row.runs, all, choice) == shapes.width_of(row.runs, few, choice)
   }
-
-  prove shapes.height_of(rows, all, choice) == shapes.height_of(rows, few, choice)
 }
 
 // Finds the placement that will be the last to fill a cell, which is the first in the list.
