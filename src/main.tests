@@ -112,6 +112,22 @@ test "a piece with mistakes gets them all in the chart's order, and no list" wit
   })
 }
 
+test "mistakes on one line come from left to right, whichever is found first" with scenarios {
+  chart = "ratio 2 holds 1\nsize s wire 1 inner 2\ntile t\nring a: s\nlink a: west.x east.y\nend\n"
+    + "piece p\nrow t*2\nend"
+  with_tool(() => {
+    complaints = model.complaints_in(run_command("-", input: chart).stderr)
+    expect complaints.map(complaint => complaint.at) == ["5:9", "5:16"]
+  })
+}
+
+test "a missing piece is pointed at where the chart ends" with scenarios {
+  with_tool(() => {
+    expect run_command("-", input: "ratio 2 holds 1\n# the end\n").stderr
+      .starts_with("<stdin>:2:1: error: the chart has no `piece` to make")
+  })
+}
+
 test "an empty chart" with scenarios {
   stderr = "<stdin>:1:1: error: the chart has no `piece` to make\n  1 | \n    | ^\n"
   with_tool(() => {

@@ -141,3 +141,27 @@ test "a stray word is pointed at, whichever word it replaces or follows" {
     }
   }
 }
+
+test "both pairs of edges can be joined, in either order" {
+  joins = each("join east west;join north south", "join north south;join east west")
+  seams = parse("{one_tile}piece p;row t;{joins};end".split(';').list()).pieces[0].seams
+  expect seams == Seams { east_west: true, north_south: true }
+}
+
+// Returns the line number and the underlined text of a chart's mistake, and then of its notes.
+fn underlined(chart: Str) -> List<Text> {
+  lines = chart.split(';').list()
+  _ = parse(lines) catch e {
+    places = [e.at] + e.notes.map(note => note.at)
+    return places.map(at => "{at.line + 1}: {lines[at.line][at.start..at.end]}")
+  }
+
+  []
+}
+
+test "a message underlines just what's wrong, and its note what that clashes with" {
+  expect underlined("{start}tile t;ring a: s;ring b a: s;end") == ["5: a", "4: a"]
+  expect underlined("{start}tile t;ring a: s;link a: up.a;end") == ["5: up"]
+  expect underlined("ratio 4 holds 3 # tight;ratio 3 holds 4")
+    == ["1: ratio 4 holds 3", "2: ratio 3 holds 4"]
+}
