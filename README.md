@@ -99,19 +99,38 @@ Byzantine, are left to the author's own notes.
 
 ## What's proved and what's tested
 
+The proofs start from the chart as the parser read it, and end at the list and the totals, before
+they're written as text. They cover any run that finishes.
+
 Proved, for any piece that gets instructions:
-- The list adds each of the piece's rings once, and only sends a ring through rings that are already
-  there.
-- It makes each link that was found between two rings once, and no other.
-- No link was left unmet, and one is only left off where it crosses an edge that isn't joined.
+- It's laid out from the given chart, at the given size and with its seams. Each cell has the tile
+  that the rows, repeats and nested tiles put there, as [src/shapes.stet](src/shapes.stet) defines.
+- Every link meets a ring of the name that it asks for, in the cell that it points to. It's only
+  left off where it crosses an edge that isn't joined.
 - No ring has more links, from any tile, than the table gives for the highest ratio that it reaches.
+- The list adds each ring of each cell once, and only sends a ring through rings that are already
+  there.
+- It makes each of the chart's links once, and no other.
+- A ring is only left loose when all the rings before it have all their links.
+- Each size's total is the number of such rings in the list, and also in the piece's cells.
 
-Those start from the grid of cells and its numbered rings. These are only tested, by examples and by
-following the printed list for random charts and comparing the result with a slow model:
-- reading the chart, unrolling repeats and nested tiles, which way each direction points, and
-  finding a ring and its size from a name
-- that a sound chart is accepted, and that a tube that's too narrow is refused
-- the printed text, including the totals, of which just the counting is proved
-- that a ring is only left loose to start a separate part
+Proved about refusals:
+- A piece is refused, with at least one mistake, exactly when one of these is so:
+  - it, or any tile of the chart, isn't a rectangle or has over 2^48 cells
+  - its width or height is missing, or is given and not used
+  - a link is unmet, or a ring is overfull
+  - a tube is so narrow that a ring would go through itself, or through another twice
+- A fit table is refused exactly when it has a ratio twice, holds fewer rings at a higher ratio, or
+  starts above one of the sizes.
 
-The wording of the messages and the places they point at are tested by examples.
+Only tested, by examples and by comparing the command's output for random charts with a slow model:
+- reading the chart and the command line, including which piece is picked, which size or tile a name
+  stands for, and which way each direction points
+- the printed text: the rings' labels, the list, the table of totals, and the heading's counts of
+  links and separate parts
+- that the list takes the rings in reading order wherever it can
+- which mistakes are reported, in what order, and the places that they point at
+- that the program doesn't crash or hang
+
+The wording of the messages, and mistakes in the notation, are tested by examples alone. That the
+parser gives a tile no name twice, and no link from a ring to itself, is checked again on every run.
