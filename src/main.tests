@@ -53,6 +53,20 @@ test "a chart may come from standard input, saved by a Windows editor" with scen
   })
 }
 
+test "a link after a comment and a lone CR isn't dropped" with scenarios {
+  chart = european.replace("steel\n  link", "steel # a pair\r  link")
+  stderr = """
+    <stdin>:8:27: error: only some editors end a line here, so make this an LF or a CR LF
+      8 |   ring a b: steel # a pair\u{fffd}  link b: a east.a south.a southeast.a
+        |                           ^
+
+    """
+  with_tool(() => {
+    expect run_command("- --width 2 --height 2", input: chart)
+      == CommandResult { exit_code: 1, stderr }
+  })
+}
+
 const chains = """
   ratio 2 holds 1
   size thin wire 1 inner 2
