@@ -1,7 +1,8 @@
 // These tests run the real main on a simulated machine.
+import random
 import server/scenarios { CommandResult, run_command, start_command }
 import ./model
-import ./random_charts { random_sample }
+import ./random_charts { Sample, random_sample }
 
 const european: [u8] = embed "../examples/european.maille"
 
@@ -187,9 +188,9 @@ test "the examples have the rings and links that a count by hand gives" with sce
   })
 }
 
-fn compare_with_model(seed: u64) {
-  sample = random_sample(seed)
-  ran = run_command(sample.arguments(), input: sample.lines.join("\n"))
+// `chart` is the sample's lines as they're saved.
+fn compare_with_model(sample: Sample, chart: Str) {
+  ran = run_command(sample.arguments(), input: chart)
   match model.outcome_of(sample) {
     :made(weave, stdout) => {
       expect ran == CommandResult { stdout }
@@ -202,13 +203,46 @@ fn compare_with_model(seed: u64) {
   }
 }
 
+fn try_random_chart(seed: u64) {
+  sample = random_sample(seed)
+  compare_with_model(sample, sample.lines.join("\n"))
+}
+
 test "a random chart gets the model's instructions or its mistakes" (seed: u64) with scenarios {
-  with_tool(() => compare_with_model(seed))
+  with_tool(() => try_random_chart(seed))
 }
 
 // model.tests checks that these have enough of each outcome.
 test "so do the first 300" with scenarios {
   with_tool(() => {
-    for seed in 0..300 { compare_with_model(u64(seed)) }
+    for seed in 0..300 { try_random_chart(u64(seed)) }
+  })
+}
+
+// Besides LF and CR LF, these are all that Unicode says end a line (UAX #14).
+const other_line_ends: List<Text> = ["\u{b}", "\u{c}", "\r", "\u{85}", "\u{2028}", "\u{2029}"]
+
+const comments: List<Text> = ["", "", " ", "#", " # link a: b", "\t# größe # end "]
+
+test "every line that the author sees is read, or the chart is refused" (seed: u64) with scenarios {
+  sample = random_sample(seed)
+  var rng = random.new(seed)
+  lines = sample.lines.map(line => "{line}{comments[rng.below(comments.size)]}")
+  other_end = other_line_ends[rng.below(other_line_ends.size)]
+
+  // Just before an LF, another line end can only add a blank line.
+  ends: List<Text> = ["\n", "\r\n", "{other_end}\n", "{other_end}\r\n"]
+  saved = lines.map(line => "{line}{ends[rng.below(ends.size)]}")
+
+  odd = rng.below(lines.size - 1)
+  mixed = "{saved[..odd].join("")}{lines[odd]}{other_end}{saved[odd + 1..].join("")}"
+  with_tool(() => {
+    compare_with_model(sample, saved.join(""))
+
+    ran = run_command(sample.arguments(), input: mixed)
+    expect ran.exit_code == 1 and ran.stdout == ""
+    expect ran.stderr.starts_with(
+      "<stdin>:{odd + 1}:{lines[odd].char_count() + 1}: error: only some"
+    )
   })
 }
