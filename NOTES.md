@@ -37,4 +37,6 @@
 - Totals leave out sizes that the piece doesn't use. Aspect ratios are shown rounded down to two
   places, but compared exactly.
 - A chart is UTF-8, and may have a byte-order mark, CR LF line ends, and other bytes in comments.
+- Editors disagree on whether a lone CR, a form feed, a vertical tab, U+0085, U+2028 or U+2029 ends a
+  line. So one with text on both sides of it is a mistake, even in a comment.
 - A piece's size has no limit but memory.

@@ -1,4 +1,5 @@
 // Turns a chart's text into a Chart, and fails with its first Mistake. README.md has the notation.
+import unicode
 import ./chart {
   Chart, Count, Dimension, Direction, Link, Piece, Repeats, Ring, RingSize, Row, Run, Seams, Tile,
 }
@@ -59,9 +60,31 @@ pub fn parse(lines: [Str]) -> Chart {
 // Returns the next line that has any words.
 fn Parser.next_line(edit self) -> Line? {
   loop {
-    line = Line(@next, try @lines.get(@next))
+    text = try @lines.get(@next)
+    check_is_one_line(@next, text)
+    line = Line(@next, text)
     @next += 1
     if not line.is_done() { return line }
+  }
+}
+
+// Editors disagree on whether these characters end a line. With text on both sides of one, there's
+// no telling what the author sees, and a comment could swallow a statement.
+fn check_is_one_line(line: Size, text: Str) {
+  var has_text = false, line_end: Span? = none
+  for (start, c) in unicode.char_indices(text) {
+    if not c.is_space() {
+      if line_end is some(at) {
+        fail Mistake {
+          at,
+          message: "only some editors end a line here, so make this an LF or a CR LF",
+        }
+      }
+
+      has_text = true
+    } else if has_text and c is '\u{b}' | '\u{c}' | '\r' | '\u{85}' | '\u{2028}' | '\u{2029}' {
+      line_end = Span { line, start, end: start + c.utf8_size() }
+    }
   }
 }
 

@@ -114,6 +114,12 @@ test "a piece joins opposite edges" {
     == "7:5: error: expected `east west` or `north south`"
 }
 
+test "a form feed or a CR is only a mistake between two pieces of text" {
+  expect complaint("\u{c};\u{c}ratio 3 holds 4\r; \r# note \r ") == "accepted"
+  expect complaint("# title\rratio 3 holds 4\rsize s wire 1 inner 3")
+    == "1:8: error: only some editors end a line here, so make this an LF or a CR LF"
+}
+
 test "a word that starts no statement" {
   expect complaint("row t")
     == "1:1: error: expected `ratio`, `size`, `tile` or `piece`, but found `row`"
