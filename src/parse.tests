@@ -62,6 +62,17 @@ test "mistakes in rings" {
   expect tile_complaint("ring c, d: s") == "5:6: error: expected a ring's name, but found `c,`"
 }
 
+test "a name may be a word in Hindi or Thai, or have an accent that's saved by itself" {
+  expect tile_complaint("ring {each("छल्ला", "ห่วง", "gro\u{308}ße", "輪１")}: s") == "accepted"
+}
+
+test "a Korean name is the same name, whether it's saved as syllables or as letters" {
+  (syllables, letters) = ("고리", "\u{1100}\u{1169}\u{1105}\u{1175}")
+  expect tile_complaint("ring {syllables}: s;link a: {letters}") == "accepted"
+  expect tile_complaint("ring {syllables} {letters}: s")
+    == "5:9: error: there's already a ring named `{syllables}`"
+}
+
 test "mistakes in links" {
   expect tile_complaint("link c: a") == "5:6: error: no ring named `c` is defined above"
   expect tile_complaint("link a: c") == "5:9: error: no ring named `c` is defined above"
