@@ -1,5 +1,6 @@
 // These tests run the real main on a simulated machine.
 import random
+import unicode
 import server/scenarios { CommandResult, run_command, start_command }
 import ./model
 import ./random_charts { Sample, random_sample }
@@ -244,5 +245,63 @@ test "every line that the author sees is read, or the chart is refused" (seed: u
     expect ran.stderr.starts_with(
       "<stdin>:{odd + 1}:{lines[odd].char_count() + 1}: error: only some"
     )
+  })
+}
+
+// Draws a character of one of Unicode's general categories.
+fn random_char(edit rng: random.Rng, category: Str) -> Char {
+  ranges = unicode.category_ranges(category) else panic("there's no such category")
+  at = 2 * rng.below(ranges.size / 2)
+  code = ranges[at] + rng.below(ranges[at + 1] - ranges[at] + 1)
+  Char.of(u32(code)) else panic("a category only has characters")
+}
+
+// A letter, and then letters, accents, vowel signs and digits, of any scripts.
+fn random_name(edit rng: random.Rng) -> Text {
+  categories: List<Text> = ["Ll", "Lu", "Lo", "Mn", "Mc", "Nd"]
+  var name = "{random_char(edit rng, "L")}"
+  for _ in 0..rng.below(5) {
+    category = categories[rng.below(categories.size)]
+    name.push_char(random_char(edit rng, category))
+  }
+
+  name
+}
+
+// Each @ is a name. Between them they're in every place where a name is defined or used.
+const named_chart = """
+  ratio 2 holds 4
+  size @ wire 1 inner 2
+  tile @
+    ring @ b-1: @
+    link @: east.@
+    link b-1: @
+  end
+  piece @
+    row @*2
+  end
+  """
+
+test "a name may be in any script, and saved differently each time" (seed: u64) with scenarios {
+  var rng = random.new(seed)
+  name = "{random_name(edit rng)}{each("", "é", "고")}"  // Few letters have two forms, as these do.
+  forms = [name, unicode.nfc(name), unicode.nfd(name)]
+  var chart = ""
+  for c in named_chart.chars {
+    if c == '@' { chart.add(forms[rng.below(3)]) } else { chart.push_char(c) }
+  }
+
+  list = """
+    1. r1c1.@ (@) to start
+    2. r1c1.b-1 (@) through r1c1.@
+    3. r1c2.@ (@) through r1c1.@
+    4. r1c2.b-1 (@) through r1c2.@
+
+    """
+  arguments = "- --piece {forms[rng.below(3)]}"
+  with_tool(() => {
+    ran = run_command(arguments, input: chart)
+    expect ran.stderr == "" and ran.exit_code == 0
+    expect ran.stdout.cut_text("Assembly\n").1 == list.replace("@", unicode.nfc(name))
   })
 }
