@@ -39,4 +39,6 @@
 - A chart is UTF-8, and may have a byte-order mark, CR LF line ends, and other bytes in comments.
 - Editors disagree on whether a lone CR, a form feed, a vertical tab, U+0085, U+2028 or U+2029 ends a
   line. So one with text on both sides of it is a mistake, even in a comment.
+- A name's letters and digits may be of any script, with their accents and vowel signs. Case matters,
+  but not whether an accent is saved with its letter or after it. Names are printed in Unicode's NFC.
 - A piece's size has no limit but memory.

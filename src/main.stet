@@ -8,6 +8,7 @@ import ./layout
 import ./mistakes { Mistake, Span }
 import ./parse
 import ./report
+import ./words
 
 // Checks a chart of a chainmaille weave, and prints its ring totals and assembly list.
 data Options {
@@ -29,7 +30,8 @@ data UnknownPiece { message: Text }
 
 fn choose_piece(chart: Chart, name: Text?) -> read Piece {
   wanted = name else return chart.pieces[0]
-  if chart.pieces.first_where(piece => piece.name.text == wanted) is some(piece) { return piece }
+  key = words.as_name(wanted)
+  if chart.pieces.first_where(piece => piece.name.text == key) is some(piece) { return piece }
   names = chart.pieces.map(piece => piece.name.text).join(", ")
   fail UnknownPiece { message: "the chart has no piece named `{wanted}`, only: {names}" }
 }

@@ -183,7 +183,7 @@ fn add_links(edit line: Line, edit tile: Tile, rings: Names) {
   loop {
     target = line.word(wanted_target)
     (direction, to) = split_target(target)
-    if direction is :here and sources.has(rings.find(target)) {
+    if direction is :here and sources.has(rings.find(Word { ..target, text: to })) {
       fail Mistake { at: target.at, message: "`{to}` can't go through itself" }
     }
 
@@ -196,8 +196,7 @@ const wanted_target = "a ring to link with, such as `a` or `east.a`"
 
 fn split_target(target: Word) -> (Direction, Text) {
   (first, after_dot) = target.text.cut('.')
-  name = after_dot else first
-  if not words.is_name(name) { fail target.is_not(wanted_target) }
+  name = words.as_name(after_dot else first) else fail target.is_not(wanted_target)
   if after_dot is none { return (:here, name) }
   if Direction.from_name(first) is some(direction) and direction is not :here {
     return (direction, name)

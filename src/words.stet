@@ -61,8 +61,7 @@ pub fn Line.finish(self) {
 
 pub fn Line.name(edit self, wanted: Str) -> Word {
   word = @word(wanted)
-  if not is_name(word.text) { fail word.is_not(wanted) }
-  word
+  Word { ..word, text: as_name(word.text) else fail word.is_not(wanted) }
 }
 
 pub fn Line.measure(edit self, wanted: Str) -> Measure {
@@ -82,10 +81,22 @@ pub fn Word.is_not(self, wanted: Str) -> Mistake {
 
 pub fn Word.whole_number(self) -> Size? { Size.of(try @text.parse_digits(10)) }
 
+// Returns none unless the text is a name. A letter such as é can be saved as one character or as
+// two, so names are only compared in the form that this returns.
+pub fn as_name(text: Str) -> Text? {
+  if is_name(text) { unicode.nfc(text) } else { none }
+}
+
 // A name is a letter, and then any letters, digits, hyphens and underscores.
-pub fn is_name(text: Str) -> Bool {
+fn is_name(text: Str) -> Bool {
   chars = text.char_list()
-  chars.first() is some(first)
-    and unicode.is_letter(first)
-    and chars.all(c => unicode.is_letter(c) or c is '0'..='9' | '-' | '_')
+  chars.first() is some(first) and unicode.is_letter(first) and chars.all(continues_name)
+}
+
+// Accents and vowel signs are marks, which Unicode doesn't count as letters.
+fn continues_name(c: Char) -> Bool {
+  unicode.is_letter(c)
+    or unicode.category(c) is :nonspacing_mark | :spacing_mark
+    or unicode.is_digit(c)
+    or c is '-' | '_'
 }
