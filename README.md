@@ -43,9 +43,9 @@ Mistakes go to standard error, and point into the chart:
         | ^^^^^^^^^^^^^^^^^
 
 The exit code is 1 if the piece can't be made as asked, 2 for a wrong command line or an unreadable
-file, and 3 if the output couldn't be written. The piece is held in memory, at about 160 bytes a
-ring for European 4-in-1. Two million rings take about a second, and a piece too large for
-memory stops the program.
+file, and 3 if the output couldn't be written, or 141 if its reader left, as `head` does. The piece
+is held in memory, at about 160 bytes a ring for European 4-in-1. Two million rings take about a
+second. A piece too large for memory ends with 102, unless the system kills the program first.
 
 ## Charts
 
