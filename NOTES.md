@@ -6,9 +6,15 @@
 - **What does a ring hold if its aspect ratio isn't in the table?** Here it holds what the next
   lower ratio does, which errs toward refusing. A ring below the whole table is a mistake.
 - **Does the wire of the rings that pass through matter?** In real maille it does, but the spec's
-  table goes by the holding ring alone, so a thick ring and a thin one each count as one.
+  table goes by the holding ring alone, so a thick ring and a thin one each count as one. A list can even
+  send 3 mm wire through a ring that's 1.5 mm inside. Should a link that can't be made be refused?
 - **Is a piece that falls into separate parts a mistake?** The spec doesn't say so, and captive
   rings are linked to nothing, so it's accepted, and the output says how many parts there are.
+- **Should a chart be checked at more than the size that's asked for?** Here it isn't. A misspelled
+  `south.aa` passes in a piece that's one row high, and a weave that's overfull at two columns passes
+  at one. That list is right, but an author who only tries a small sample could publish a bad chart.
+- **Should there be a largest piece?** The spec gives none, so the only limit is memory. A slip such
+  as 10,000 by 10,000 of European 4-in-1 would use some 30 GB, with no warning first.
 
 ## Rules that must always hold
 1. Every link that leaves a tile meets its ring next door, or the chart is refused. A link is left
@@ -41,4 +47,3 @@
   line. So one with text on both sides of it is a mistake, even in a comment.
 - A name's letters and digits may be of any script, with their accents and vowel signs. Case matters,
   but not whether an accent is saved with its letter or after it. Names are printed in Unicode's NFC.
-- A piece's size has no limit but memory.
