@@ -189,6 +189,131 @@ test "the examples have the rings and links that a count by hand gives" with sce
   })
 }
 
+fn is_refused(ran: CommandResult, reason: Str) -> Bool {
+  ran.exit_code == 1 and ran.stdout == "" and ran.stderr.contains(reason)
+}
+
+test "a small ring can't go around two large ones that are too thick for it" with scenarios {
+  chart = japanese.replace("wire 1.2 inner 6.0", "wire 1.6 inner 8.0")
+  with_tool(() => {
+    expect is_refused(run_command("- --width 1 --height 1", input: chart), "too tight")
+  })
+}
+
+const lopsided_pair = """
+  ratio 2.5 holds 2
+  size big wire 3 inner 12
+  size tiny wire 0.5 inner 1.5
+  tile pair
+    ring a: big
+    ring b: tiny
+    link a: b
+  end
+  piece sample
+    row pair
+  end
+  """
+
+test "one wire can be too thick by itself" with scenarios {
+  with_tool(() => {
+    expect is_refused(run_command("-", input: lopsided_pair), "too tight")
+  })
+}
+
+const charm = """
+  ratio 2.5 holds 4
+  size eye wire 1 inner 3.3
+  size thin wire 0.8 inner 4
+  size mid wire 1.1 inner 5
+  size thick wire 2.2 inner 9
+  tile charm
+    ring eye: eye
+    ring a: thin
+    ring b: mid
+    ring c: thick
+    link eye: a b c
+  end
+  piece sample
+    row charm
+  end
+  """
+
+test "the two thickest wires may fill a ring exactly, and no more" with scenarios {
+  stdout = """
+    sample: 1 row by 1 column, flat
+    4 rings and 3 links
+
+    Ring totals
+    size   wire  inner  ratio  rings
+    eye       1    3.3   3.30      1
+    thin    0.8      4   5.00      1
+    mid     1.1      5   4.54      1
+    thick   2.2      9   4.09      1
+
+    Assembly
+    1. r1c1.eye (eye) to start
+    2. r1c1.a (thin) through r1c1.eye
+    3. r1c1.b (mid) through r1c1.eye
+    4. r1c1.c (thick) through r1c1.eye
+
+    """
+  with_tool(() => {
+    expect run_command("-", input: charm) == CommandResult { stdout }
+    expect is_refused(run_command("-", input: charm.replace("3.3", "3.299999")), "too tight")
+  })
+}
+
+const mixed_chain = """
+  ratio 2.5 holds 2
+  size big wire 1.6 inner 8
+  size small wire 1 inner 3
+  size roomy wire 1 inner 4
+  tile hub
+    ring a: big
+    link a: west.a east.a
+  end
+  tile narrow
+    ring a: small
+  end
+  tile wide
+    ring a: roomy
+  end
+  piece chain
+    row narrow hub wide hub
+  end
+  piece bangle
+    row narrow hub wide hub
+    join east west
+  end
+  piece endless
+    row wide*6000000
+  end
+  """
+
+test "only the wires that the piece has count, from any tile and across seams" with scenarios {
+  stdout = """
+    chain: 1 row by 4 columns, flat
+    4 rings and 3 links
+
+    Ring totals
+    size   wire  inner  ratio  rings
+    big     1.6      8   5.00      2
+    small     1      3   3.00      1
+    roomy     1      4   4.00      1
+
+    Assembly
+    1. r1c1.a (small) to start
+    2. r1c2.a (big) through r1c1.a
+    3. r1c3.a (roomy) through r1c2.a
+    4. r1c4.a (big) through r1c3.a
+
+    """
+  with_tool(() => {
+    expect run_command("- --piece chain", input: mixed_chain) == CommandResult { stdout }
+    expect is_refused(run_command("- --piece bangle", input: mixed_chain), "too tight")
+  })
+}
+
 // `chart` is the sample's lines as they're saved.
 fn compare_with_model(sample: Sample, chart: Str) {
   ran = run_command(sample.arguments(), input: chart)
