@@ -1,6 +1,7 @@
 // Takes a piece from its chart to its instructions, or to the reasons that it can't be made.
 import ./assembly { Step }
 import ./chart { Chart, Piece }
+import ./clearance
 import ./fabric { Fabric, counts_links, counts_sizes }
 import ./layout
 import ./links { Links }
@@ -21,6 +22,9 @@ pub type Instructions {
   // Every link meets its ring, unless it crosses the outer border, and no ring is overfull.
   claim @fabric.joins_up() and overfill.has_room(@fabric)
 
+  // No ring has to go around a wire, or two wires, that it's too small for.
+  claim clearance.lets_wires_through(@fabric)
+
   // The list adds each ring once.
   claim @steps.size == @fabric.rings.size
   claim every step in @steps { step.ring < @fabric.rings.size }
@@ -39,7 +43,10 @@ pub type Instructions {
 pub data Refusal { mistakes: List<Mistake> }
 
 pub spec fn is_sound(fabric: Fabric) -> Bool {
-  fabric.joins_up() and overfill.has_room(fabric) and tube.keeps_links_apart(fabric)
+  fabric.joins_up()
+    and overfill.has_room(fabric)
+    and clearance.lets_wires_through(fabric)
+    and tube.keeps_links_apart(fabric)
 }
 
 pub fn work_out(chart: Chart, piece: Piece, choice: layout.Choice) -> Instructions {

@@ -3,7 +3,7 @@ import random
 import unicode
 import server/scenarios { CommandResult, run_command, start_command }
 import ./model
-import ./random_charts { Sample, random_sample }
+import ./random_charts { Sample, mixed_wire_sample, random_sample }
 
 const european: [u8] = embed "../examples/european.maille"
 
@@ -329,19 +329,26 @@ fn compare_with_model(sample: Sample, chart: Str) {
   }
 }
 
-fn try_random_chart(seed: u64) {
-  sample = random_sample(seed)
-  compare_with_model(sample, sample.lines.join("\n"))
-}
+fn try_chart(sample: Sample) { compare_with_model(sample, sample.lines.join("\n")) }
 
 test "a random chart gets the model's instructions or its mistakes" (seed: u64) with scenarios {
-  with_tool(() => try_random_chart(seed))
+  with_tool(() => try_chart(random_sample(seed)))
 }
 
 // model.tests checks that these have enough of each outcome.
 test "so do the first 300" with scenarios {
   with_tool(() => {
-    for seed in 0..300 { try_random_chart(u64(seed)) }
+    for seed in 0..300 { try_chart(random_sample(u64(seed))) }
+  })
+}
+
+test "so does a random chart of mixed wire" (seed: u64) with scenarios {
+  with_tool(() => try_chart(mixed_wire_sample(seed)))
+}
+
+test "so do the first 300 of those" with scenarios {
+  with_tool(() => {
+    for seed in 0..300 { try_chart(mixed_wire_sample(u64(seed))) }
   })
 }
 

@@ -1,8 +1,10 @@
 // A slow model of SPEC.md and NOTES.md, which says what the command has to print for a random
 // chart. It shares no code with the program. main.tests compares the two.
-import ./random_charts { Piece, Row, Sample, random_sample, ways }
+import ./random_charts {
+  Gauge, Piece, Row, Sample, hundredths, mixed_wire_sample, random_sample, ways,
+}
 
-pub type Fault = misshapen | too_narrow | unmet | overfull
+pub type Fault = misshapen | too_narrow | unmet | overfull | too_tight
 
 // Leaves out a message's wording. `named` has the cells and rings that it names, and `note` is the
 // place that its note points at.
@@ -56,11 +58,12 @@ fn Weave.partners(self, ring: Text) -> List<Text> {
 pub type Outcome = made(Weave, printed: Text) | refused(List<Complaint>)
 
 pub fn outcome_of(sample: Sample) -> Outcome {
-  piece = sample.pieces[sample.wanted]
   picture = picture_of(sample) catch complaint { return :refused([complaint]) }
   (weave, unmet) = weave_of(sample, picture) catch complaint { return :refused([complaint]) }
-  complaints = unmet + overfull_rings(sample, picture, weave)
-  if complaints.is_empty() { return :made(weave, instructions_for(piece, picture, weave)) }
+  complaints = unmet + overfull_rings(sample, picture, weave) + tight_rings(sample, picture, weave)
+  if complaints.is_empty() {
+    return :made(weave, instructions_for(sample, picture, weave))
+  }
 
   // No line of a random chart has more than one ring or link.
   :refused(complaints.sorted_by(complaint => complaint.at.cut(':').0.to_int() else 0))
@@ -113,18 +116,26 @@ fn weave_of(sample: Sample, picture: Picture) -> (Weave, List<Complaint>) {
   (weave, unmet)
 }
 
+// Labels each copy of one of a tile's rings, in reading order.
+fn copies(picture: Picture, tile: Int, ring: Str) -> List<Text> {
+  var labels = List<Text>()
+  for row, line in picture {
+    for column, placed in line {
+      if placed == tile { labels.push("{cell_name(row, column)}.{ring}") }
+    }
+  }
+
+  labels
+}
+
 fn overfull_rings(sample: Sample, picture: Picture, weave: Weave) -> List<Complaint> {
   var complaints = List<Complaint>()
   for at, tile in sample.tiles {
     for ring in tile.rings {
       var fullest = List<Text>()  // The first copy with the most partners, and then those.
-      for row, line in picture {
-        for column, placed in line {
-          if placed != at { continue }
-          label = "{cell_name(row, column)}.{ring.name}"
-          named = [label] + weave.partners(label)
-          if named.size > fullest.size { fullest = named }
-        }
+      for label in copies(picture, at, ring.name) {
+        named = [label] + weave.partners(label)
+        if named.size > fullest.size { fullest = named }
       }
 
       (holds, note) = if ring.size == "small" {
@@ -142,7 +153,34 @@ fn overfull_rings(sample: Sample, picture: Picture, weave: Weave) -> List<Compla
   complaints
 }
 
-fn instructions_for(piece: Piece, picture: Picture, weave: Weave) -> Text {
+fn gauge_of(sample: Sample, size: Str) -> Gauge {
+  if size == "small" { sample.small } else { sample.large }
+}
+
+fn tight_rings(sample: Sample, picture: Picture, weave: Weave) -> List<Complaint> {
+  var complaints = List<Complaint>()
+  for at, tile in sample.tiles {
+    for ring in tile.rings {
+      var most = 0, named = List<Text>()  // The first copy with the most wire, and then its two.
+      for label in copies(picture, at, ring.name) {
+        by_wire = weave.partners(label).sorted_by(it => -gauge_of(sample, weave.sizes[it]).wire)
+        wire = by_wire.first_items(2).sum(it => gauge_of(sample, weave.sizes[it]).wire)
+        if wire <= most { continue }
+        most = wire
+        named = [label] + by_wire.first_items(2)
+      }
+
+      if most > gauge_of(sample, ring.size).inner {
+        note = if ring.size == "small" { "3:6" } else { "4:6" }
+        complaints.push(Complaint { fault: :too_tight, at: ring.at, named, note })
+      }
+    }
+  }
+
+  complaints
+}
+
+fn instructions_for(sample: Sample, picture: Picture, weave: Weave) -> Text {
   var list = "", parts = 0, left = weave.sizes.keys(), added = Set<Text>(), reached = Set<Text>()
   while not left.is_empty() {
     ring = left.remove(left.find_where(each => reached.has(each)) else 0)
@@ -160,7 +198,8 @@ fn instructions_for(piece: Piece, picture: Picture, weave: Weave) -> Text {
     }
   }
 
-  "{heading(piece, picture, weave, parts)}\n\nRing totals\n{totals(weave)}\nAssembly\n{list}"
+  top = heading(sample.pieces[sample.wanted], picture, weave, parts)
+  "{top}\n\nRing totals\n{totals(sample, weave)}\nAssembly\n{list}"
 }
 
 fn heading(piece: Piece, picture: Picture, weave: Weave, parts: Int) -> Text {
@@ -173,9 +212,11 @@ fn heading(piece: Piece, picture: Picture, weave: Weave, parts: Int) -> Text {
     + (if parts > 1 { ", in {parts} separate parts" } else { "" })
 }
 
-fn totals(weave: Weave) -> Text {
+fn totals(sample: Sample, weave: Weave) -> Text {
   var table = "size   wire  inner  ratio  rings\n"
-  for (size, columns) in [("small", "1.1   4.39   3.99"), ("large", "1.1    4.4   4.00")] {
+  for (size, ratio) in [("small", "3.99"), ("large", "4.00")] {
+    gauge = gauge_of(sample, size)
+    columns = "{hundredths(gauge.wire)}  {hundredths(gauge.inner).pad_start(5)}   {ratio}"
     total = weave.sizes.values().count(each => each == size)
     if total > 0 { table.add("{size}   {columns}  {"{total}".pad_start(5)}\n") }
   }
@@ -235,6 +276,7 @@ fn fault_in(message: Str) -> Fault {
   if message.contains("too narrow") { return :too_narrow }
   if message.contains("no ring of that name") { return :unmet }
   if message.contains("overfull") { return :overfull }
+  if message.contains("too tight") { return :too_tight }
   panic("a random chart got the message {message}")
 }
 
@@ -253,4 +295,18 @@ test "random charts reach every outcome" {
   expect faults.count(found => found.has(:unmet) and not found.has(:overfull)) >= 20
   expect faults.count(found => found.has(:overfull) and not found.has(:unmet)) >= 20
   expect faults.count(found => found.has(:overfull) and found.has(:unmet)) >= 10
+}
+
+test "charts of mixed wire reach each way to be too tight" {
+  outcomes = List.filled_by(300, seed => outcome_of(mixed_wire_sample(u64(seed))))
+  expect outcomes.count(outcome => outcome is :made(weave, _) and weave.links.size > 0) >= 20
+
+  refusals = outcomes.filter_map(outcome => if outcome is :refused(found) { found } else { none })
+  tight = refusals.flat_map(found => found.filter(it => it.fault is :too_tight))
+  expect tight.count(complaint => complaint.named.size == 2) >= 5
+  expect tight.count(complaint => complaint.named.size == 3) >= 20
+  expect refusals.count(found => found.all(it => it.fault is :too_tight)) >= 5
+  expect refusals.count(found => found.any(a => {
+    a.fault is :too_tight and found.any(b => b.fault is :overfull and b.at == a.at)
+  })) >= 10
 }

@@ -27,9 +27,25 @@ pub data Row { runs: List<Run>, count: Text, repeats: Int, at: Text = "" }
 pub data Tile { rings: List<Ring> = [], links: List<Link> = [], rows: List<Row> = [], at: Text }
 pub data Piece { name: Text, rows: List<Row>, joins_sides: Bool, joins_ends: Bool }
 
+// A size's wire and inner diameter, in hundredths.
+pub data Gauge { wire: Int, inner: Int }
+
+// Scaling a size keeps its aspect ratio, and so its row of the table.
+fn Gauge.times(self, scale: Int) -> Gauge { Gauge { wire: @wire * scale, inner: @inner * scale } }
+
+fn Gauge.line(self, name: Str) -> Text {
+  "size {name} wire {hundredths(@wire)} inner {hundredths(@inner)}"
+}
+
+pub fn hundredths(count: Int) -> Text {
+  "{count / 100}.{(count % 100).zero_pad(2)}".without_trailing_zeros()
+}
+
 // A chart, and the piece and size to ask for.
 pub data Sample {
   lines: List<Text> = [],
+  small: Gauge = Gauge { wire: 110, inner: 439 },
+  large: Gauge = Gauge { wire: 110, inner: 440 },
   small_holds: Int,
   large_holds: Int,
   tiles: List<Tile> = [],
@@ -69,11 +85,23 @@ pub fn random_sample(seed: u64) -> Sample {
   var author = Author { rng, sample }
   _ = author.write("ratio 4 holds {sample.large_holds}")
   _ = author.write("ratio 3 holds {sample.small_holds}")
-  _ = author.write("size small wire 1.1 inner 4.39")
-  _ = author.write("size large wire 1.1 inner 4.4")
+  _ = author.write(sample.small.line("small"))
+  _ = author.write(sample.large.line("large"))
   for _ in 0..2 + author.rng.below(2) { author.add_ring_tile(is_sturdy) }
   for _ in 0..1 + author.rng.below(3) { author.add_piece() }
   Sample { ..author.sample, wanted: author.rng.below(author.sample.pieces.size) }
+}
+
+// The same chart, with one size made 2, 3 or 4 times as big. At each scale, some wires fill the
+// other size exactly if that's `large`, and are just too thick for it if it's `small`.
+pub fn mixed_wire_sample(seed: u64) -> Sample {
+  var sample = random_sample(seed)
+  scale = 2 + Int(seed % 3)
+  edit gauge = if seed % 2 == 0 { sample.small } else { sample.large }
+  gauge = gauge.times(scale)
+  sample.lines[2] = sample.small.line("small")
+  sample.lines[3] = sample.large.line("large")
+  sample
 }
 
 fn Author.one_in(edit self, chances: Int) -> Bool { @rng.below(chances) == 0 }
