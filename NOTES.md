@@ -5,9 +5,6 @@
   door needn't state the link too, and if it does, that's the same link.
 - **What does a ring hold if its aspect ratio isn't in the table?** Here it holds what the next
   lower ratio does, which errs toward refusing. A ring below the whole table is a mistake.
-- **Does the wire of the rings that pass through matter?** In real maille it does, but the spec's
-  table goes by the holding ring alone, so a thick ring and a thin one each count as one. A list can even
-  send 3 mm wire through a ring that's 1.5 mm inside. Should a link that can't be made be refused?
 - **Is a piece that falls into separate parts a mistake?** The spec doesn't say so, and captive
   rings are linked to nothing, so it's accepted, and the output says how many parts there are.
 - **Should a chart be checked at more than the size that's asked for?** Here it isn't. A misspelled
@@ -26,6 +23,9 @@
    that are already there.
 5. The totals are the rings that the list uses, so I buy the right number of each size.
 6. A chart with a mistake gives no instructions, and the message points at the place in the chart.
+7. I'm never told to link a ring whose two thickest wires, or only wire, are more than its inner
+   diameter. The wires are those of the rings linked with it, from any tile and across seams. Exactly
+   equal is fine.
 
 ## Other rules
 - The list always adds the first ring, in reading order, that goes through the work so far. Within a
@@ -35,11 +35,14 @@
 - The fit table's rows may be in any order. It's refused if it has a ratio twice, or if a higher
   ratio holds fewer rings than a lower one.
 - `--width` and `--height` have no defaults. Each is needed if the piece uses it, and refused if not.
-- Notation, sizes and the shapes of tiles are checked in the whole chart. Joins and overfull rings
-  are checked only in the piece that's made, at the size that's asked for.
-- A mistake in notation, shape or a tube's girth stops the run by itself. Unmet links and overfull
-  rings are all reported, in the chart's order: a link once for each tile that it fails to meet, and
-  a ring once, at its fullest copy.
+- Notation, sizes and the shapes of tiles are checked in the whole chart. Links and fit are checked
+  only in the piece that's made, at the size that's asked for.
+- A mistake in notation, shape or a tube's girth stops the run by itself. Unmet links, overfull
+  rings and rings that are too tight are all reported, in the chart's order: a link once for each tile
+  that it fails to meet, and an overfull ring once, at its fullest copy.
+- A ring that's too tight is reported once, at the copy whose two thickest wires add up to most, and
+  after its message for being overfull, if it has one. The thicker wire is named first. Ties between
+  copies or wires go to the first in reading order.
 - Totals leave out sizes that the piece doesn't use. Aspect ratios are shown rounded down to two
   places, but compared exactly.
 - A chart is UTF-8, and may have a byte-order mark, CR LF line ends, and other bytes in comments.

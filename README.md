@@ -1,7 +1,7 @@
 # maille
 
 Turns a text chart of a chainmaille weave into ring totals and an assembly list. It first checks that
-the tiles join up and that no ring is overfull.
+the tiles join up and that no ring is overfull, or too tight for the wire that goes through it.
 
 Build it with `stet build`, which writes tmp/main. Copy that to your PATH as `maille`.
 
@@ -72,7 +72,7 @@ the line that uses it.
 | Statement | Where | Meaning |
 |-|-|-|
 | `ratio 2.9 holds 4` | top | Four rings fit through a ring whose aspect ratio is 2.9 or more, up to the next `ratio`. |
-| `size steel wire 1.2 inner 4.8` | top | A kind of ring. Use any unit, the same for both numbers, with up to six decimal places. |
+| `size steel wire 1.2 inner 4.8` | top | A kind of ring. Use one unit for all of a chart's sizes, with up to six decimal places. |
 | `tile NAME` … `end` | top | A block of weave. It has either rings and links, or rows of other tiles. |
 | `piece NAME` … `end` | top | Something to make, from rows of tiles. |
 | `ring a b: steel` | tile | Rings of one size. |
@@ -85,6 +85,11 @@ next cell to the east, whichever tile is there, and it's a mistake if that has n
 are `north`, `northeast`, `east`, `southeast`, `south`, `southwest`, `west` and `northwest`. A link
 that would cross the piece's outer border is left off. A link that's stated twice, or from both of
 its ends, is one link.
+
+**Fit.** A ring is *overfull* if it's linked with more rings than the table allows. It's *too tight*
+if the two thickest wires among those rings, or the only one, come to more than its inner diameter.
+That compares one size with another, so don't mix inches and millimeters in a chart. Only the table
+judges three or more wires together, so passing doesn't promise that a mixed weave closes.
 
 **Nested tiles.** A tile made of rows takes up as many cells as the tiles in it, and links cross its
 edges like any others. Tiles in one row have to be equally high, and rows equally wide. See
@@ -108,6 +113,7 @@ Proved, for any piece that gets instructions:
 - Every link meets a ring of the name that it asks for, in the cell that it points to. It's only
   left off where it crosses an edge that isn't joined.
 - No ring has more links, from any tile, than the table gives for the highest ratio that it reaches.
+- Of the rings linked with a ring, no one wire, and no two together, are more than its inner diameter.
 - The list adds each ring of each cell once, and only sends a ring through rings that are already
   there.
 - It makes each of the chart's links once, and no other.
@@ -118,7 +124,7 @@ Proved about refusals:
 - A piece is refused, with at least one mistake, exactly when one of these is so:
   - it, or any tile of the chart, isn't a rectangle or has over 2^48 cells
   - its width or height is missing, or is given and not used
-  - a link is unmet, or a ring is overfull
+  - a link is unmet, or a ring is overfull or too tight
   - a tube is so narrow that a ring would go through itself, or through another twice
 - A fit table is refused exactly when it has a ratio twice, holds fewer rings at a higher ratio, or
   starts above one of the sizes.
@@ -129,7 +135,8 @@ Only tested, by examples and by comparing the command's output for random charts
 - the printed text: the rings' labels, the list, the table of totals, and the heading's counts of
   links and separate parts
 - that the list takes the rings in reading order wherever it can
-- which mistakes are reported, in what order, and the places that they point at
+- which mistakes are reported, in what order, the rings that they name and the places that they
+  point at
 - that the program doesn't crash or hang
 
 The wording of the messages, and mistakes in the notation, are tested by examples alone. That the

@@ -77,7 +77,10 @@ pub fn work_out(chart: Chart, piece: Piece, choice: layout.Choice) -> Instructio
     counts_links(fabric, links, ring)
   }
 
-  found = fabric.unmet_links() + overfill.overfull_rings(fabric, links)
+  // The sort is stable, so a ring that's both overfull and too tight is reported in that order.
+  found = fabric.unmet_links()
+    + overfill.overfull_rings(fabric, links)
+    + clearance.tight_rings(fabric, links)
   if not found.is_empty() {
     fail Refusal { mistakes: found.sorted_by(it => (it.at.line, it.at.start)) }
   }

@@ -220,6 +220,28 @@ test "one wire can be too thick by itself" with scenarios {
   })
 }
 
+test "a ring that's overfull and too tight gets both messages, each with its note" with scenarios {
+  stderr = """
+    <stdin>:6:8: error: r1c1.b is overfull: it holds 0 rings, but is linked with 1: r1c1.a
+      6 |   ring b: tiny
+        |        ^
+    <stdin>:12:1: note: `tiny` has an aspect ratio of 3.00, so this row applies
+      12 | ratio 3 holds 0
+         | ^^^^^^^^^^^^^^^
+    <stdin>:6:8: error: r1c1.b is too tight: its inner diameter is 1.5, but it has to go around r1c1.a (wire 3)
+      6 |   ring b: tiny
+        |        ^
+    <stdin>:3:6: note: this is its size. All of a chart's sizes need one unit, so check for a mix of inches and millimeters
+      3 | size tiny wire 0.5 inner 1.5
+        |      ^^^^
+
+    """
+  chart = "{lopsided_pair.replace("ratio 2.5", "ratio 4")}\nratio 3 holds 0"
+  with_tool(() => {
+    expect run_command("-", input: chart) == CommandResult { exit_code: 1, stderr }
+  })
+}
+
 const charm = """
   ratio 2.5 holds 4
   size eye wire 1 inner 3.3
