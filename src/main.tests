@@ -336,6 +336,34 @@ test "only the wires that the piece has count, from any tile and across seams" w
   })
 }
 
+test "a slip in the size is refused, and doesn't use up the memory" with scenarios {
+  with_tool(() => {
+    expect is_refused(run_command("european --width 16777216 --height 16777216"), "5,000,000")
+  })
+}
+
+const nested_chain = """
+  ratio 2.5 holds 2
+  size steel wire 1 inner 4
+  tile unit
+    ring a b c: steel
+    link b: a c
+    link c: east.a
+  end
+  tile run
+    row unit*47
+  end
+  piece chain
+    row run*width
+  end
+  """
+
+test "one ring over the limit is refused, counting those in nested tiles" with scenarios {
+  with_tool(() => {
+    expect is_refused(run_command("- --width 35461", input: nested_chain), "5,000,000")
+  })
+}
+
 // `chart` is the sample's lines as they're saved.
 fn compare_with_model(sample: Sample, chart: Str) {
   ran = run_command(sample.arguments(), input: chart)
