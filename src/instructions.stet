@@ -19,6 +19,8 @@ pub type Instructions {
   pub readonly links: Links,
   pub readonly steps: List<Step>,
 }
+  claim @fabric.rings.size <= 5_000_000
+
   // Every link meets its ring, unless it crosses the outer border, and no ring is overfull.
   claim @fabric.joins_up() and overfill.has_room(@fabric)
 
@@ -58,7 +60,7 @@ pub fn work_out(chart: Chart, piece: Piece, choice: layout.Choice) -> Instructio
   }
 
   // A piece that can be laid out is accepted just when it's sound, and a refusal has a reason.
-  claim if shapes.piece_extent(chart, piece, choice) is not none {
+  claim if shapes.can_lay_out(chart, piece, choice) {
     succeeds == is_sound(Fabric(chart, layout.lay_out(chart, piece, choice)))
   }
 

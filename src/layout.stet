@@ -55,14 +55,24 @@ const max_cells = 1 << 48
 data Placement { tile: Size, top: Size, left: Size }
 
 pub fn lay_out(chart: Chart, piece: Piece, choice: Choice) -> Grid {
-  // It's refused only for its shape, or for a size that's missing or unused.
-  claim succeeds == (shapes.piece_extent(chart, piece, choice) is not none)
+  // It's refused only for its shape, for a size that's missing or unused, or for too many rings.
+  claim succeeds == shapes.can_lay_out(chart, piece, choice)
   claim if succeeds { shapes.is_laid_out(result, chart, piece, choice) }
 
   choice.check_used(piece)
   extents = measure_tiles(chart.tiles, choice)
-  Extent { width, height } = measure(piece.rows, extents, choice)
+  extent = measure(piece.rows, extents, choice)
+  unroll(chart, piece, choice, extents, extent)
+}
 
+// This is the first step whose time and memory grow with the piece.
+fn unroll(chart: Chart, piece: Piece, choice: Choice, extents: [Extent], extent: Extent) -> Grid {
+  proved require shapes.ring_count(chart, piece, choice) <= 5_000_000
+  proved require shapes.extents_of(chart.tiles, choice) == extents
+  proved require shapes.piece_extent(chart, piece, choice) == extent
+  claim succeeds and shapes.is_laid_out(result, chart, piece, choice)
+
+  Extent { width, height } = extent
   proof all_measured(chart.tiles, extents, choice)
 
   // Nested tiles wait on a list and not on the stack, so they can be nested to any depth.

@@ -166,3 +166,20 @@ pub spec fn is_laid_out(grid: Grid, chart: Chart, piece: Piece, choice: Choice) 
       tile_at(chart, piece, choice, cell / grid.width, cell % grid.width) == tile
     }
 }
+
+// Counts the piece's rings cell by cell.
+pub spec fn ring_count(chart: Chart, piece: Piece, choice: Choice) -> Int {
+  extent = piece_extent(chart, piece, choice) else return 0
+  range_list(0, extent.width * extent.height).sum(cell => {
+    rings_of(tile_at(chart, piece, choice, cell / extent.width, cell % extent.width), chart.tiles)
+  })
+}
+
+pub spec fn rings_of(tile: Size?, tiles: [Tile]) -> Int {
+  at = tile else return 0
+  tiles.get(at)?.rings.size else 0
+}
+
+pub spec fn can_lay_out(chart: Chart, piece: Piece, choice: Choice) -> Bool {
+  piece_extent(chart, piece, choice) is not none and ring_count(chart, piece, choice) <= 5_000_000
+}
