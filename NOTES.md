@@ -10,8 +10,6 @@
 - **Should a chart be checked at more than the size that's asked for?** Here it isn't. A misspelled
   `south.aa` passes in a piece that's one row high, and a weave that's overfull at two columns passes
   at one. That list is right, but an author who only tries a small sample could publish a bad chart.
-- **Should there be a largest piece?** The spec gives none, so the only limit is memory. A slip such
-  as 10,000 by 10,000 of European 4-in-1 would use some 30 GB, with no warning first.
 
 ## Rules that must always hold
 1. Every link that leaves a tile meets its ring next door, or the chart is refused. A link is left
@@ -26,6 +24,8 @@
 7. I'm never told to link a ring whose two thickest wires, or only wire, are more than its inner
    diameter. The wires are those of the rings linked with it, from any tile and across seams. Exactly
    equal is fine.
+8. No piece of over 5,000,000 rings is ever started on. That counts the rings in nested tiles, and
+   only the piece that's made.
 
 ## Other rules
 - The list always adds the first ring, in reading order, that goes through the work so far. Within a
@@ -37,9 +37,13 @@
 - `--width` and `--height` have no defaults. Each is needed if the piece uses it, and refused if not.
 - Notation, sizes and the shapes of tiles are checked in the whole chart. Links and fit are checked
   only in the piece that's made, at the size that's asked for.
-- A mistake in notation, shape or a tube's girth stops the run by itself. Unmet links, overfull
-  rings and rings that are too tight are all reported, in the chart's order: a link once for each tile
-  that it fails to meet, and an overfull ring once, at its fullest copy.
+- Each of these stops the run with one message, and they're checked in this order: the notation;
+  shapes, width and height; the number of rings; a tube's girth. The message for too many rings points
+  at the piece's name, and gives the number and the limit.
+- A piece, or any tile of the chart, with over 2^48 cells is a mistake in shape. Its message points at
+  the repeat, and doesn't give the limit on rings.
+- Unmet links, overfull rings and rings that are too tight are all reported, in the chart's order: a
+  link once for each tile that it fails to meet, and an overfull ring once, at its fullest copy.
 - A ring that's too tight is reported once, at the copy whose two thickest wires add up to most, and
   after its message for being overfull, if it has one. The thicker wire is named first. Ties between
   copies or wires go to the first in reading order.

@@ -43,9 +43,11 @@ Mistakes go to standard error, and point into the chart:
         | ^^^^^^^^^^^^^^^^^
 
 The exit code is 1 if the piece can't be made as asked, 2 for a wrong command line or an unreadable
-file, and 3 if the output couldn't be written, or 141 if its reader left, as `head` does. The piece
-is held in memory, at about 160 bytes a ring for European 4-in-1. Two million rings take about a
-second. A piece too large for memory ends with 102, unless the system kills the program first.
+file, and 3 if the output couldn't be written, or 141 if its reader left, as `head` does.
+
+A piece may have up to 5,000,000 rings, and a larger one is refused at once. The piece is held in
+memory, and that many rings of European 4-in-1 take about 800 MB and 3 seconds. A weave with more
+links takes more. If memory runs out, the exit code is 102, unless the system kills the program first.
 
 ## Charts
 
@@ -110,6 +112,7 @@ they're written as text. They cover any run that finishes.
 Proved, for any piece that gets instructions:
 - It's laid out from the given chart, at the given size and with its seams. Each cell has the tile
   that the rows, repeats and nested tiles put there, as [src/shapes.stet](src/shapes.stet) defines.
+- It has at most 5,000,000 rings.
 - Every link meets a ring of the name that it asks for, in the cell that it points to. It's only
   left off where it crosses an edge that isn't joined.
 - No ring has more links, from any tile, than the table gives for the highest ratio that it reaches.
@@ -124,6 +127,7 @@ Proved about refusals:
 - A piece is refused, with at least one mistake, exactly when one of these is so:
   - it, or any tile of the chart, isn't a rectangle or has over 2^48 cells
   - its width or height is missing, or is given and not used
+  - its cells would have over 5,000,000 rings in all, and then they're never laid out
   - a link is unmet, or a ring is overfull or too tight
   - a tube is so narrow that a ring would go through itself, or through another twice
 - A fit table is refused exactly when it has a ratio twice, holds fewer rings at a higher ratio, or

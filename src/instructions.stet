@@ -73,6 +73,7 @@ pub fn work_out(chart: Chart, piece: Piece, choice: layout.Choice) -> Instructio
 
   grid = layout.lay_out(chart, piece, choice) catch e { fail Refusal { mistakes: [e] } }
   fabric = Fabric(chart, grid)
+  proof counts_all_rings(fabric, piece, choice)
   tube.check_girth(fabric) catch e { fail Refusal { mistakes: [e] } }
   links = fabric.link_up()
   prove every ring, others in links.partners { others.size == fabric.link_count(ring) } by {

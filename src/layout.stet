@@ -4,7 +4,7 @@ import ./grid { Grid }
 import ./mistakes { Mistake, Note, Span }
 import ./shapes { Spot }
 
-part proofs/layout
+part proofs/layout, proofs/ring_count
 
 // The size that the maker asked for.
 pub data Choice { width: Repeats? = none, height: Repeats? = none }
@@ -51,6 +51,9 @@ pub data Extent { width: Size, height: Size } where width >= 1, height >= 1
 // No list can be longer than this.
 const max_cells = 1 << 48
 
+// A larger piece is most likely a slip in the size, and could use up the memory.
+const max_rings = 5_000_000
+
 // A tile, and the cell of its top left corner.
 data Placement { tile: Size, top: Size, left: Size }
 
@@ -62,6 +65,15 @@ pub fn lay_out(chart: Chart, piece: Piece, choice: Choice) -> Grid {
   choice.check_used(piece)
   extents = measure_tiles(chart.tiles, choice)
   extent = measure(piece.rows, extents, choice)
+  rings = count_rings(chart, piece, choice, extents)
+  if rings > max_rings {
+    fail Mistake {
+      at: piece.name.at,
+      message: "this piece would have {rings.text().with_commas()} rings, and the limit is "
+        + max_rings.with_commas(),
+    }
+  }
+
   unroll(chart, piece, choice, extents, extent)
 }
 
@@ -214,6 +226,51 @@ fn too_large(at: Span) -> Mistake {
 }
 
 fn cells(count: Size) -> Text { count.with_noun("cell") }
+
+// An i128 is enough, since there are at most `max_cells` cells, each with a list of rings.
+fn count_rings(chart: Chart, piece: Piece, choice: Choice, extents: [Extent]) -> i128 {
+  proved require shapes.extents_of(chart.tiles, choice) == extents
+  proved require shapes.piece_extent(chart, piece, choice) is not none
+  claim succeeds and result == shapes.ring_count(chart, piece, choice)
+
+  proof all_measured(chart.tiles, extents, choice)
+  var counts = List<i128>()
+  for done, tile in chart.tiles {
+    invariant counts.size == done and are_counted(counts, chart.tiles, extents, choice)
+
+    proof counts_tile(done, counts, chart.tiles, extents, choice)
+    if tile.rows.is_empty() {
+      counts.push(tile.rings.size)
+    } else {
+      counts.push(count_rows(tile.rows, counts, choice))
+    }
+  }
+
+  proof counts_piece(chart, piece, counts, extents, choice)
+  count_rows(piece.rows, counts, choice)
+}
+
+// `counts` has the number of rings in each tile that the rows use.
+fn count_rows(rows: [Row], counts: [i128], choice: Choice) -> i128 {
+  proved require are_chosen(rows, choice)
+  claim succeeds and result == total_of(rows, counts, choice)
+
+  var total: i128 = 0
+  for done, row in rows {
+    invariant total == total_of(rows[..done], counts, choice)
+
+    var in_row: i128 = 0
+    for at, run in row.runs {
+      invariant in_row == row_total(row.runs[..at], counts, choice)
+
+      in_row += counts[run.tile] * choice.resolve(run.count)
+    }
+
+    total += in_row * choice.resolve(row.count)
+  }
+
+  total
+}
 
 fn place_rows(
   edit waiting: List<Placement>,

@@ -49,3 +49,24 @@ test "a size that the piece would ignore is refused" {
     == "9: this piece has no `*height`, so it can't take --height"
   expect picture("piece p;row*width a;end", Choice { width: 2 }) == "a a"
 }
+
+// This tile has as many cells as any may, and more rings than an Int can count.
+fn vast_tile() -> Text {
+  names = List.filled_by(1 << 15, at => "r{at}").join(" ")
+  "tile dense;ring {names}: s;end;tile vast;row*16777216 dense*16777216;end;"
+}
+
+test "only the rings of the piece that's made count toward the limit" {
+  expect picture("{vast_tile()}piece p;row a b;end;piece q;row vast;end") == "ab"
+  expect picture("{vast_tile()}piece q;row vast;end")
+    == "15: this piece would have 9,223,372,036,854,775,808 rings, and the limit is 5,000,000"
+}
+
+test "a mistake in a shape or the size comes before too many rings" {
+  expect picture("piece p;row a*6000000;row b;end")
+    == "11: this row is 1 cell wide, so it doesn't line up with the first"
+  expect picture("piece p;row a*6000000;row*height b*6000000;end")
+    == "11: this piece needs --height"
+  expect picture("piece p;row a*6000000;end", Choice { width: 2 })
+    == "9: this piece has no `*width`, so it can't take --width"
+}

@@ -359,8 +359,15 @@ const nested_chain = """
   """
 
 test "one ring over the limit is refused, counting those in nested tiles" with scenarios {
+  stderr = """
+    <stdin>:11:7: error: this piece would have 5,000,001 rings, and the limit is 5,000,000
+      11 | piece chain
+         |       ^^^^^
+
+    """
   with_tool(() => {
-    expect is_refused(run_command("- --width 35461", input: nested_chain), "5,000,000")
+    expect run_command("- --width 35461", input: nested_chain)
+      == CommandResult { exit_code: 1, stderr }
   })
 }
 
@@ -399,6 +406,24 @@ test "so does a random chart of mixed wire" (seed: u64) with scenarios {
 test "so do the first 300 of those" with scenarios {
   with_tool(() => {
     for seed in 0..300 { try_chart(mixed_wire_sample(u64(seed))) }
+  })
+}
+
+// Repeats each row of a random piece until it has too many rings, whatever else is wrong with it.
+test "too many rings come after a piece's shape, and before its other mistakes" (seed: u64)
+    with scenarios {
+  sample = mixed_wire_sample(seed)
+  rings = model.ring_count(sample)
+  scale = 5_000_000 / (rings else 1) + 1
+  with_tool(() => {
+    ran = run_command("- --piece tall", input: sample.with_tall_piece(scale))
+    if rings is some(count) {
+      heading = "<stdin>:{sample.lines.size + 1}:7: error: this piece would have "
+        + "{(count * scale).with_commas()} rings, and the limit is 5,000,000\n"
+      expect is_refused(ran, heading) and ran.stderr.lines().size == 3
+    } else {
+      expect is_refused(ran, "doesn't line up")
+    }
   })
 }
 

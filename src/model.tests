@@ -47,6 +47,12 @@ fn picture_of(sample: Sample) -> Picture {
   paste(sample.pieces[sample.wanted].rows, pictures)
 }
 
+// Returns none if the piece is misshapen.
+pub fn ring_count(sample: Sample) -> Int? {
+  picture = picture_of(sample) catch _ { return none }
+  picture.sum(line => line.sum(tile => Int(sample.tiles[tile].rings.size)))
+}
+
 // Each ring's size, in reading order, and each link from both of its ends.
 pub data Weave { sizes: Map<Text, Text> = Map(), links: Set<(Text, Text)> = Set() }
 

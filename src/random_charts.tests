@@ -68,6 +68,21 @@ pub fn Sample.arguments(self) -> Text {
   arguments
 }
 
+// The chart, and then a piece named `tall`: the wanted one, with each row `scale` times as often.
+pub fn Sample.with_tall_piece(self, scale: Int) -> Text {
+  piece = @pieces[@wanted]
+  var lines = @lines + ["piece tall"]
+  for row in piece.rows {
+    runs = row.runs.map(run => "t{run.tile}*{run.repeats}")
+    lines.push("  row*{row.repeats * scale} {runs.join(" ")}")
+  }
+
+  if piece.joins_sides { lines.push("  join east west") }
+  if piece.joins_ends { lines.push("  join north south") }
+  lines.push("end")
+  lines.join("\n")
+}
+
 // `extents` has the width and height that each tile was meant to have.
 type Author { rng: random.Rng, sample: Sample, extents: List<(Int, Int)> = [] }
 

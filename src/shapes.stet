@@ -170,9 +170,19 @@ pub spec fn is_laid_out(grid: Grid, chart: Chart, piece: Piece, choice: Choice) 
 // Counts the piece's rings cell by cell.
 pub spec fn ring_count(chart: Chart, piece: Piece, choice: Choice) -> Int {
   extent = piece_extent(chart, piece, choice) else return 0
-  range_list(0, extent.width * extent.height).sum(cell => {
-    rings_of(tile_at(chart, piece, choice, cell / extent.width, cell % extent.width), chart.tiles)
-  })
+  range_list(0, extent.width * extent.height)
+    .sum(cell => rings_in_cell(chart, piece, choice, extent.width, cell))
+}
+
+pub spec fn rings_in_cell(
+  chart: Chart,
+  piece: Piece,
+  choice: Choice,
+  width: Int,
+  cell: Int,
+) -> Int {
+  if width < 1 { return 0 }
+  rings_of(tile_at(chart, piece, choice, cell / width, cell % width), chart.tiles)
 }
 
 pub spec fn rings_of(tile: Size?, tiles: [Tile]) -> Int {

@@ -31,9 +31,9 @@ test ! -s out
 expect_exit 2 "$PROGRAM" missing
 expect_text err 'no such file or folder'
 
-# This is the most cells that a piece may have, and no machine has room for them.
-expect_exit 102 "$PROGRAM" "$examples/european.maille" --width 16777216 --height 16777216
-expect_text err 'ran out of memory'
+# No machine has room for this piece, so it has to be refused before it's laid out.
+expect_exit 1 "$PROGRAM" "$examples/european.maille" --width 16777216 --height 16777216
+expect_text err 'the limit is 5,000,000'
 test ! -s out
 
 expect_exit 0 "$PROGRAM" --help

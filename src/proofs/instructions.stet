@@ -17,3 +17,16 @@ proof fn counts_each_ring(made: Instructions, size: Size) {
     == numbers.count(ring => made.fabric.size_of(ring) == size)
   counts_sizes(made.fabric, size, made.fabric.grid.tiles.size)
 }
+
+proof fn counts_all_rings(fabric: Fabric, piece: Piece, choice: layout.Choice) {
+  require shapes.is_laid_out(fabric.grid, fabric.chart, piece, choice)
+  claim fabric.rings.size == shapes.ring_count(fabric.chart, piece, choice)
+
+  cells = fabric.grid.tiles
+  tiles = fabric.chart.tiles
+  prove cells[..cells.size] == cells
+  prove fabric.rings.size == cells.sum(tile => Int(tiles[tile].rings.size))
+  prove fabric.rings.size == cells.sum(tile => shapes.rings_of(tile, tiles))
+  prove fabric.rings.size
+    == range_list(0, cells.size).sum(cell => shapes.rings_of(cells.get(cell), tiles))
+}
