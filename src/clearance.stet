@@ -37,7 +37,6 @@ fn room_needed(fabric: Fabric, rings: [Size]) -> i128 {
       or any a in rings[..done] { dimensions(fabric, a).wire.units == thickest }
     invariant is_widest_pair(fabric, rings[..done], thickest + second)
 
-    prove rings.count_of(ring) == rings[..done].count_of(ring) + rings[done..].count_of(ring)
     prove not rings[..done].has(ring)
     wire = dimensions(fabric, ring).wire.units
     second = max(second, min(thickest, wire))

@@ -236,6 +236,7 @@ fn count_rings(chart: Chart, piece: Piece, choice: Choice, extents: [Extent]) ->
   proof all_measured(chart.tiles, extents, choice)
   var counts = List<i128>()
   for done, tile in chart.tiles {
+    // Each count so far is the number of rings in that tile's cells.
     invariant counts.size == done and are_counted(counts, chart.tiles, extents, choice)
 
     proof counts_tile(done, counts, chart.tiles, extents, choice)
@@ -256,9 +257,7 @@ fn count_rows(rows: [Row], counts: [i128], choice: Choice) -> i128 {
   claim succeeds and result == total_of(rows, counts, choice)
 
   var total: i128 = 0
-  for done, row in rows {
-    invariant total == total_of(rows[..done], counts, choice)
-
+  for row in rows {
     var in_row: i128 = 0
     for at, run in row.runs {
       invariant in_row == row_total(row.runs[..at], counts, choice)

@@ -9,10 +9,10 @@ spec fn are_chosen(rows: [Row], choice: Choice) -> Bool {
 }
 
 spec fn row_total(runs: [Run], counts: [i128], choice: Choice) -> Int {
-  runs.sum(run => shapes.repeats(run.count, choice) * count_of(run.tile, counts))
+  runs.sum(run => shapes.repeats(run.count, choice) * counted(run.tile, counts))
 }
 
-spec fn count_of(tile: Size, counts: [i128]) -> Int {
+spec fn counted(tile: Size, counts: [i128]) -> Int {
   if tile < counts.size { counts[tile] } else { 0 }
 }
 
@@ -25,7 +25,7 @@ spec fn rings_at(spot: Spot?, tiles: [Tile], extents: [Extent], choice: Choice) 
   shapes.rings_of(shapes.innermost(found, tiles, extents, choice), tiles)
 }
 
-// The rings in one line of a tile's cells, and below, of a row's or some rows' cells.
+// These three count the rings along one line of cells.
 spec fn tile_line(tile: Size, y: Int, tiles: [Tile], extents: [Extent], choice: Choice) -> Int {
   range_list(0, extents.get(tile)?.width else 0)
     .sum(x => rings_at(Spot { tile, row: y, column: x }, tiles, extents, choice))
@@ -81,7 +81,6 @@ proof fn sum_repeated(
   if copies > 0 {
     last = start + (copies - 1) * length
     sum_repeated(start, length, copies - 1, whole, one)
-    prove every at in 0..length { (last + at - start) % length == at }
     sum_shifted(last, length, whole, one)
     range_list_join(0, last, last + length)
   }
@@ -104,7 +103,6 @@ proof fn sum_by_lines(
   if height > 0 {
     last = width * (height - 1)
     sum_by_lines(width, height - 1, whole, cell, line)
-    prove every x in 0..width { (last + x) / width == height - 1 and (last + x) % width == x }
     sum_shifted(last, width, whole, x => cell(height - 1, x))
     range_list_join(0, last, last + width)
   }
@@ -120,7 +118,7 @@ proof fn counts_line(runs: [Run], y: Int, tiles: [Tile], extents: [Extent], choi
       + shapes.repeats(last.count, choice) * tile_line(last.tile, y, tiles, extents, choice)
 
   start = shapes.width_of(earlier, extents, choice)
-  (before, tile) = (earlier, last.tile)
+  (before, tile) = (earlier, last.tile)  // The closures can't rely on the `require`.
   sum_repeated(
     start,
     extents[last.tile].width,
