@@ -1,15 +1,7 @@
 # Notes
 
 ## Open questions about the spec
-- **What is a "matching ring"?** Here it's a ring of the name that the link asks for. The tile next
-  door needn't state the link too, and if it does, that's the same link.
-- **What does a ring hold if its aspect ratio isn't in the table?** Here it holds what the next
-  lower ratio does, which errs toward refusing. A ring below the whole table is a mistake.
-- **Is a piece that falls into separate parts a mistake?** The spec doesn't say so, and captive
-  rings are linked to nothing, so it's accepted, and the output says how many parts there are.
-- **Should a chart be checked at more than the size that's asked for?** Here it isn't. A misspelled
-  `south.aa` passes in a piece that's one row high, and a weave that's overfull at two columns passes
-  at one. That list is right, but an author who only tries a small sample could publish a bad chart.
+None.
 
 ## Rules that must always hold
 1. Every link that leaves a tile meets its ring next door, or the chart is refused. A link is left
@@ -28,6 +20,11 @@
    only the piece that's made.
 
 ## Other rules
+- A matching ring is one of the name that the link asks for. The tile next door needn't state the link
+  too.
+- A ratio between two rows of the fit table gets the lower row. A size below the whole table is a
+  mistake.
+- A piece in separate parts is accepted, and the output says how many there are.
 - The list always adds the first ring, in reading order, that goes through the work so far. Within a
   cell, that's the order of the tile's `ring` lines.
 - A tube that's one or two cells around is refused if a ring would go through itself, or two

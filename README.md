@@ -101,6 +101,10 @@ edges like any others. Tiles in one row have to be equally high, and rows equall
 and `--height`. So hems and clasps can stay as they are while the middle grows, as in
 [examples/bracelet.maille](examples/bracelet.maille).
 
+**Before you publish a chart,** try a sample with at least three repeats each way. Links and fit are
+checked only at the size that's asked for. A misspelled `south.aa` passes in a piece that's one row
+high, and a ring may only be overfull or too tight once it has all its neighbors.
+
 A chart says which rings are linked, and not how they lie. Folds, leans and handedness, as in
 Byzantine, are left to the author's own notes.
 
