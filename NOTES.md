@@ -5,19 +5,22 @@ None.
 
 ## Rules that must always hold
 1. Every link that leaves a tile meets its ring next door, or the chart is refused. A link is left
-   off only at the piece's outer border, and a tube's seam is no border.
-2. I'm never told to put more rings through a ring than my table allows, counting those from
-   neighboring tiles. A ring that's exactly full is fine.
-3. The list adds each ring once.
-4. The list makes each link of the chart once, makes no other, and only sends a ring through rings
-   that are already there.
+   excused only if it crosses the piece's outer border or points into an empty cell, and a tube's
+   seam is no border. That's judged before any ring is left out.
+2. I'm never told to put more rings through a ring than my table allows, counting those that stay,
+   from neighboring tiles too. A ring that's exactly full is fine.
+3. The list adds each ring that stays once, and no other.
+4. The list makes each of the chart's links between two rings that stay once, makes no other, and
+   only sends a ring through rings that are already there.
 5. The totals are the rings that the list uses, so I buy the right number of each size.
 6. A chart with a mistake gives no instructions, and the message points at the place in the chart.
 7. I'm never told to link a ring whose two thickest wires, or only wire, are more than its inner
-   diameter. The wires are those of the rings linked with it, from any tile and across seams. Exactly
-   equal is fine.
-8. No piece of over 5,000,000 rings is ever started on. That counts the rings in nested tiles, and
-   only the piece that's made.
+   diameter. The wires are those of the rings that stay and are linked with it, from any tile and
+   across seams. Exactly equal is fine.
+8. No piece of over 5,000,000 rings is ever started on. That counts the rings before any is left out,
+   those in nested tiles, each empty cell as one, and only the piece that's made.
+9. Every ring I'm told to add has the links that it `needs`, and no ring is left out that could have
+   stayed: what stays is the largest set of rings in which each has its needs met.
 
 ## Other rules
 - A matching ring is one of the name that the link asks for. The tile next door needn't state the link
@@ -28,15 +31,20 @@ None.
 - The list always adds the first ring, in reading order, that goes through the work so far. Within a
   cell, that's the order of the tile's `ring` lines.
 - A tube that's one or two cells around is refused if a ring would go through itself, or two
-  different links would land on the same two rings.
+  different links would land on the same two rings, even if those rings would be left out.
 - The fit table's rows may be in any order. It's refused if it has a ratio twice, or if a higher
   ratio holds fewer rings than a lower one.
 - `--width` and `--height` have no defaults. Each is needed if the piece uses it, and refused if not.
-- Notation, sizes and the shapes of tiles are checked in the whole chart. Links and fit are checked
-  only in the piece that's made, at the size that's asked for.
-- Each of these stops the run with one message, and they're checked in this order: the notation;
-  shapes, width and height; the number of rings; a tube's girth. The message for too many rings points
-  at the piece's name, and gives the number and the limit.
+- Notation, sizes, needs and the shapes of tiles are checked in the whole chart. Links and fit are
+  checked only in the piece that's made, at the size that's asked for.
+- Each of these stops the run with one message, and they're checked in this order: the notation; the
+  fit table; a ring that needs more than its size holds; shapes, width and height; the number of
+  rings; a tube's girth. The message for too many rings points at the piece's name, and gives the
+  number and the limit. If the piece has empty cells, it says that each counts as one.
+- A piece with no ring left, or of empty cells alone, is refused with one message at its name, which
+  says `no rings`. That's only if it has no other mistake.
+- An empty cell is one cell high, so `.` beside a taller tile is a mistake in shape.
+- An unmet link doesn't count toward `needs`, and a link that's stated twice counts once.
 - A piece, or any tile of the chart, with over 2^48 cells is a mistake in shape. Its message points at
   the repeat, and doesn't give the limit on rings.
 - Unmet links, overfull rings and rings that are too tight are all reported, in the chart's order: a
@@ -44,6 +52,8 @@ None.
 - A ring that's too tight is reported once, at the copy whose two thickest wires add up to most, and
   after its message for being overfull, if it has one. The thicker wire is named first. Ties between
   copies or wires go to the first in reading order.
+- Messages for overfull and too tight name only rings that stay.
+- The heading has a third line, with the number of rings left out, only if there are any.
 - Totals leave out sizes that the piece doesn't use. Aspect ratios are shown rounded down to two
   places, but compared exactly.
 - A chart is UTF-8, and may have a byte-order mark, CR LF line ends, and other bytes in comments.
