@@ -14,7 +14,8 @@ pub data Chart {
 pub data RingSize { name: Word, dimensions: fit.Dimensions }
 
 // A tile has either rings and links, and then it fills one cell of a piece, or rows of other tiles.
-// Those come before it in the chart, so no tile contains itself.
+// Those come before it in the chart, so no tile contains itself. Only the tile named `.` has
+// neither, and it fills one cell with nothing.
 pub type Tile {
   pub readonly name: Word,
   pub readonly rings: List<Ring> = [],

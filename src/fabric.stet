@@ -77,6 +77,12 @@ pub fn Fabric.tile(self, cell: Size) -> read Tile {
   @chart.tiles[@grid.tiles[cell]]
 }
 
+pub fn Fabric.is_empty_cell(self, cell: Size) -> Bool {
+  claim result == (@chart.tiles[@grid.tiles[cell]].rings.size == 0)
+
+  @tile(cell).rings.is_empty()
+}
+
 // Returns what the chart says about a ring.
 pub fn Fabric.ring(self, ring: Size) -> read Ring {
   spec placed = @rings[ring]
@@ -123,7 +129,8 @@ pub spec fn Fabric.link_count(self, ring: Size) -> Int {
   range_list(0, @rings.size).count(other => @is_linked(ring, other))
 }
 
-// Says whether every link that doesn't cross the border finds a ring of the name that it asks for.
+// Says whether every link finds a ring of the name that it asks for, unless it crosses the outer
+// border or points into an empty cell.
 pub spec fn Fabric.joins_up(self) -> Bool {
   every cell in 0..@grid.tiles.size {
     every link in @tile(cell).links { not @is_unmet(cell, link) }
@@ -133,6 +140,7 @@ pub spec fn Fabric.joins_up(self) -> Bool {
 pub spec fn Fabric.is_unmet(self, cell: Size, link: Link) -> Bool {
   cell < @grid.tiles.size
     and @grid.neighbor(cell, link.direction) is some(next)
+    and not @is_empty_cell(next)
     and every ring in @tile(next).rings { ring.name.text != link.to }
 }
 
@@ -140,11 +148,12 @@ pub spec fn Fabric.is_unmet(self, cell: Size, link: Link) -> Bool {
 pub type Landing =
   | joins(Size, Size)  // The numbers of the two rings.
   | unmet(Size)        // The cell next door, which has no ring of that name.
-  | border
+  | border             // The piece's outer border, or the edge of an empty cell.
 
 pub fn Fabric.landing(self, cell: Size, link: Link) -> Landing {
   proved require cell < @grid.tiles.size and link.from < @tile(cell).rings.size
-  claim (result is :border) == (@grid.neighbor(cell, link.direction) is none)
+  claim (result is :border)
+    == if @grid.neighbor(cell, link.direction) is some(next) { @is_empty_cell(next) } else { true }
   claim (result is :unmet(_)) == @is_unmet(cell, link)
   claim if result is :unmet(next) { @grid.neighbor(cell, link.direction) == next }
 
@@ -155,6 +164,7 @@ pub fn Fabric.landing(self, cell: Size, link: Link) -> Landing {
   }
 
   next = @grid.neighbor(cell, link.direction) else return :border
+  if @is_empty_cell(next) { return :border }
   position = @tile(next).find_ring(link.to) else return :unmet(next)
   :joins(@first_rings[cell] + link.from, @first_rings[next] + position)
 }

@@ -55,3 +55,16 @@ test "a link is reported once for each tile that it fails to meet, whichever rin
     "8: r1c3.a links east to `c`, but r1c4 has no ring of that name",
   ]
 }
+
+test "a link into an empty cell is left off, also across a seam" {
+  gapped = fabric_of("{two_tiles}piece p;row . t t . u t;join east west;end")
+  expect gapped.unmet_links().is_empty()
+  expect link_names(gapped) == "r1c2.a-r1c3.a"
+}
+
+test "an empty cell doesn't excuse a link that only passes its corner" {
+  tiles = "tile t;ring a: s;link a: southeast.a;end;tile u;ring b: s;end;"
+  expect link_names(fabric_of("{tiles}piece p;row t .;row . t;end")) == "r1c1.a-r2c2.a"
+  expect summaries(fabric_of("{tiles}piece p;row t .;row . u;end").unmet_links())
+    == ["8: r1c1.a links southeast to `a`, but r2c2 has no ring of that name"]
+}

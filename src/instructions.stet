@@ -20,8 +20,10 @@ pub type Instructions {
   pub readonly steps: List<Step>,
 }
   claim @fabric.rings.size <= 5_000_000
+  claim @steps.size > 0
 
-  // Every link meets its ring, unless it crosses the outer border, and no ring is overfull.
+  // Every link meets its ring, unless it crosses the outer border or points into an empty cell, and
+  // no ring is overfull.
   claim @fabric.joins_up() and overfill.has_room(@fabric)
 
   // No ring has to go around a wire, or two wires, that it's too small for.
@@ -49,6 +51,7 @@ pub spec fn is_sound(fabric: Fabric) -> Bool {
     and overfill.has_room(fabric)
     and clearance.lets_wires_through(fabric)
     and tube.keeps_links_apart(fabric)
+    and fabric.rings.size > 0
 }
 
 pub fn work_out(chart: Chart, piece: Piece, choice: layout.Choice) -> Instructions {
@@ -86,6 +89,11 @@ pub fn work_out(chart: Chart, piece: Piece, choice: layout.Choice) -> Instructio
     + clearance.tight_rings(fabric, links)
   if not found.is_empty() {
     fail Refusal { mistakes: found.sorted_by(it => (it.at.line, it.at.start)) }
+  }
+
+  if fabric.rings.is_empty() {
+    message = "this piece has no rings, only empty cells"
+    fail Refusal { mistakes: [Mistake { at: piece.name.at, message }] }
   }
 
   steps = assembly.plan(links)

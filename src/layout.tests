@@ -70,3 +70,18 @@ test "a mistake in a shape or the size comes before too many rings" {
   expect picture("piece p;row a*6000000;end", Choice { width: 2 })
     == "9: this piece has no `*width`, so it can't take --width"
 }
+
+test "an empty cell repeats as a tile does, in a piece or a nested tile" {
+  expect picture("piece p;row .*2 a*width .*2;row b .*width b*3;end", Choice { width: 2 })
+    == "..aa.. b..bbb"
+  expect picture(
+    "tile corner;row a .;row .*2;end;tile post;row*2 b;end;piece p;row corner*2 post;end"
+  ) == "a.a.b ....b"
+}
+
+test "an empty cell is one cell wide and one high" {
+  expect picture("piece p;row a*2;row . a .;end")
+    == "11: this row is 3 cells wide, so it doesn't line up with the first"
+  expect picture("tile post;row*2 b;end;piece p;row post .;end")
+    == "13: this tile is 1 cell high, so it doesn't line up with its row"
+}

@@ -371,6 +371,46 @@ test "one ring over the limit is refused, counting those in nested tiles" with s
   })
 }
 
+// The European example with other rows for its first piece, whose name is at 12:7.
+fn european_with(rows: Str) -> List<u8> {
+  european.replace("row*height pair*width\nend", "{rows}\nend")
+}
+
+test "empty cells count in the heading and in labels" with scenarios {
+  stdout = """
+    sheet: 2 rows by 3 columns, flat
+    4 rings and 3 links
+
+    Ring totals
+    size   wire  inner  ratio  rings
+    steel   1.2    4.8   4.00      4
+
+    Assembly
+    1. r2c2.a (steel) to start
+    2. r2c2.b (steel) through r2c2.a
+    3. r2c3.a (steel) through r2c2.b
+    4. r2c3.b (steel) through r2c3.a
+
+    """
+  with_tool(() => {
+    expect run_command("-", input: european_with("row .*3\nrow . pair*2"))
+      == CommandResult { stdout }
+  })
+}
+
+test "a piece of empty cells alone is refused" with scenarios {
+  stderr = """
+    <stdin>:12:7: error: this piece has no rings, only empty cells
+      12 | piece sheet
+         |       ^^^^^
+
+    """
+  with_tool(() => {
+    expect run_command("-", input: european_with("row*2 .*3"))
+      == CommandResult { exit_code: 1, stderr }
+  })
+}
+
 // `chart` is the sample's lines as they're saved.
 fn compare_with_model(sample: Sample, chart: Str) {
   ran = run_command(sample.arguments(), input: chart)

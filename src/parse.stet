@@ -250,14 +250,27 @@ fn add_seam(edit line: Line, edit seams: Seams) {
 type Block = tile | piece
 
 // row*height edge middle*width edge
-fn Parser.row(self, edit line: Line, keyword: Word, block: Block) -> Row {
+fn Parser.row(edit self, edit line: Line, keyword: Word, block: Block) -> Row {
   var row = Row { count: repeat_count(edit line, block), runs: [], at: keyword.at }
   loop {
-    name = line.name("a tile's name")
+    name = @tile_name(edit line)
     tile = @tiles.find(name)
     row.runs.push(Run { tile, count: repeat_count(edit line, block), at: name.at })
     if line.is_done() { return row }
   }
+}
+
+// An empty cell is a tile with no rings, which the chart's first `.` defines.
+fn Parser.tile_name(edit self, edit line: Line) -> Word {
+  wanted = "a tile's name"
+  if not line.is_at(".") { return line.name(wanted) }
+  dot = line.word(wanted)
+  if not @tiles.known.has(dot.text) {
+    @tiles.define(dot)
+    @chart.tiles.push(Tile(dot))
+  }
+
+  dot
 }
 
 // Reads `*3`, `*width` or `*height`, or else nothing, which means once.

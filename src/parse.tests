@@ -115,6 +115,15 @@ test "mistakes in pieces" {
     == "7:7: error: expected `width`, `height` or a count of 1 or more, but found `{count}`"
 }
 
+test "a dot is only an empty cell by itself, and in a row" {
+  expect complaint("{one_tile}piece p;row . t .*2 . * width;end") == "accepted"
+  word = each("..", ".t", "t.")
+  expect complaint("{one_tile}piece p;row {word};end")
+    == "7:5: error: expected a tile's name, but found `{word}`"
+  expect complaint("{start}tile .;ring a: s;end")
+    == "3:6: error: expected a name for the tile, but found `.`"
+}
+
 test "a piece joins opposite edges" {
   edges = each("east west", "west east", "north south", "south north")
   seams = parse("{one_tile}piece p;join {edges};row t;end".split(';').list()).pieces[0].seams
