@@ -3,7 +3,7 @@ import random
 import unicode
 import server/scenarios { CommandResult, run_command, start_command }
 import ./model
-import ./random_charts { Sample, mixed_wire_sample, random_sample }
+import ./random_charts { Sample, mixed_wire_sample, random_sample, shaped_sample }
 
 const european: [u8] = embed "../examples/european.maille"
 
@@ -446,6 +446,16 @@ test "so does a random chart of mixed wire" (seed: u64) with scenarios {
 test "so do the first 300 of those" with scenarios {
   with_tool(() => {
     for seed in 0..300 { try_chart(mixed_wire_sample(u64(seed))) }
+  })
+}
+
+test "so does a random shaped chart" (seed: u64) with scenarios {
+  with_tool(() => try_chart(shaped_sample(seed)))
+}
+
+test "so do the first 600 shaped charts" with scenarios {
+  with_tool(() => {
+    for seed in 0..600 { try_chart(shaped_sample(u64(seed))) }
   })
 }
 

@@ -1,10 +1,10 @@
 // A slow model of SPEC.md and NOTES.md, which says what the command has to print for a random
 // chart. It shares no code with the program. main.tests compares the two.
 import ./random_charts {
-  Gauge, Piece, Row, Sample, hundredths, mixed_wire_sample, random_sample, ways,
+  Gauge, Piece, Row, Sample, hundredths, mixed_wire_sample, random_sample, shaped_sample, ways,
 }
 
-pub type Fault = misshapen | too_narrow | unmet | overfull | too_tight
+pub type Fault = misshapen | too_narrow | unmet | overfull | too_tight | no_rings
 
 // Leaves out a message's wording. `named` has the cells and rings that it names, and `note` is the
 // place that its note points at.
@@ -67,6 +67,10 @@ pub fn outcome_of(sample: Sample) -> Outcome {
   picture = picture_of(sample) catch complaint { return :refused([complaint]) }
   (weave, unmet) = weave_of(sample, picture) catch complaint { return :refused([complaint]) }
   complaints = unmet + overfull_rings(sample, picture, weave) + tight_rings(sample, picture, weave)
+  if complaints.is_empty() and weave.sizes.is_empty() {
+    return :refused([Complaint { fault: :no_rings, at: sample.pieces[sample.wanted].at }])
+  }
+
   if complaints.is_empty() {
     return :made(weave, instructions_for(sample, picture, weave))
   }
@@ -98,6 +102,7 @@ fn weave_of(sample: Sample, picture: Picture) -> (Weave, List<Complaint>) {
 
         (a, b) = ("{cell_name(row, column)}.{link.from}", "{cell_name(r, c)}.{link.to}")
         next = sample.tiles[picture[r][c]]
+        if next.is_empty_cell() { continue }
         if next.rings.all(ring => ring.name != link.to) {
           if unmet.any(earlier => earlier.at == link.at and earlier.note == next.at) { continue }
           named = [a, cell_name(r, c)]
@@ -283,6 +288,7 @@ fn fault_in(message: Str) -> Fault {
   if message.contains("no ring of that name") { return :unmet }
   if message.contains("overfull") { return :overfull }
   if message.contains("too tight") { return :too_tight }
+  if message.contains("no rings") { return :no_rings }
   panic("a random chart got the message {message}")
 }
 
@@ -315,4 +321,22 @@ test "charts of mixed wire reach each way to be too tight" {
   expect refusals.count(found => found.any(a => {
     a.fault is :too_tight and found.any(b => b.fault is :overfull and b.at == a.at)
   })) >= 10
+}
+
+fn has_empty_cells(sample: Sample) -> Bool {
+  picture = picture_of(sample) catch _ { return false }
+  picture.any(line => line.any(tile => sample.tiles[tile].is_empty_cell()))
+}
+
+fn has_fault(sample: Sample, fault: Fault) -> Bool {
+  outcome_of(sample) is :refused(found) and found.any(complaint => complaint.fault == fault)
+}
+
+test "shaped charts reach every outcome with empty cells" {
+  samples = List.filled_by(600, seed => shaped_sample(u64(seed))).filter(has_empty_cells)
+  expect samples.count(sample => outcome_of(sample) is :made(weave, _) and weave.links.size > 10)
+    >= 20
+  for fault in [Fault.too_narrow, :unmet, :overfull, :too_tight, :no_rings] {
+    expect samples.count(sample => has_fault(sample, fault)) >= 5
+  }
 }

@@ -25,7 +25,7 @@ pub data Link { from: Text, way: Int, to: Text, at: Text }
 pub data Run { tile: Int, count: Text, repeats: Int, at: Text = "" }
 pub data Row { runs: List<Run>, count: Text, repeats: Int, at: Text = "" }
 pub data Tile { rings: List<Ring> = [], links: List<Link> = [], rows: List<Row> = [], at: Text }
-pub data Piece { name: Text, rows: List<Row>, joins_sides: Bool, joins_ends: Bool }
+pub data Piece { name: Text, at: Text, rows: List<Row>, joins_sides: Bool, joins_ends: Bool }
 
 // A size's wire and inner diameter, in hundredths.
 pub data Gauge { wire: Int, inner: Int }
@@ -55,6 +55,12 @@ pub data Sample {
   height: Int,
 }
 
+pub fn Tile.is_empty_cell(self) -> Bool { @rings.is_empty() and @rows.is_empty() }
+
+fn Sample.tile_name(self, tile: Int) -> Text {
+  if @tiles[tile].is_empty_cell() { "." } else { "t{tile}" }
+}
+
 fn Piece.has_count(self, count: Str) -> Bool {
   @rows.any(row => row.count == count or row.runs.any(run => run.count == count))
 }
@@ -73,7 +79,7 @@ pub fn Sample.with_tall_piece(self, scale: Int) -> Text {
   piece = @pieces[@wanted]
   var lines = @lines + ["piece tall"]
   for row in piece.rows {
-    runs = row.runs.map(run => "t{run.tile}*{run.repeats}")
+    runs = row.runs.map(run => "{@tile_name(run.tile)}*{run.repeats}")
     lines.push("  row*{row.repeats * scale} {runs.join(" ")}")
   }
 
@@ -84,9 +90,10 @@ pub fn Sample.with_tall_piece(self, scale: Int) -> Text {
 }
 
 // `extents` has the width and height that each tile was meant to have.
-type Author { rng: random.Rng, sample: Sample, extents: List<(Int, Int)> = [] }
+type Author { rng: random.Rng, sample: Sample, is_shaped: Bool, extents: List<(Int, Int)> = [] }
 
-pub fn random_sample(seed: u64) -> Sample {
+// A shaped chart may have empty cells.
+pub fn random_sample(seed: u64, is_shaped: Bool = false) -> Sample {
   var rng = random.new(seed)
   is_sturdy = rng.below(5) == 0
   small_holds = rng.below(9) + if is_sturdy { 6 } else { 0 }
@@ -97,26 +104,35 @@ pub fn random_sample(seed: u64) -> Sample {
     height: 1 + rng.below(3),
   }
 
-  var author = Author { rng, sample }
+  var author = Author { rng, sample, is_shaped }
   _ = author.write("ratio 4 holds {sample.large_holds}")
   _ = author.write("ratio 3 holds {sample.small_holds}")
   _ = author.write(sample.small.line("small"))
   _ = author.write(sample.large.line("large"))
   for _ in 0..2 + author.rng.below(2) { author.add_ring_tile(is_sturdy) }
+  if is_shaped and not author.one_in(4) {
+    author.sample.tiles.push(Tile { at: "" })
+    author.extents.push((1, 1))
+  }
+
   for _ in 0..1 + author.rng.below(3) { author.add_piece() }
   Sample { ..author.sample, wanted: author.rng.below(author.sample.pieces.size) }
 }
 
 // The same chart, with one size made 2, 3 or 4 times as big. At each scale, some wires fill the
 // other size exactly if that's `large`, and are just too thick for it if it's `small`.
-pub fn mixed_wire_sample(seed: u64) -> Sample {
-  var sample = random_sample(seed)
+pub fn mixed_wire_sample(seed: u64, is_shaped: Bool = false) -> Sample {
+  var sample = random_sample(seed, is_shaped)
   scale = 2 + Int(seed % 3)
   edit gauge = if seed % 2 == 0 { sample.small } else { sample.large }
   gauge = gauge.times(scale)
   sample.lines[2] = sample.small.line("small")
   sample.lines[3] = sample.large.line("large")
   sample
+}
+
+pub fn shaped_sample(seed: u64) -> Sample {
+  if seed % 5 == 0 { mixed_wire_sample(seed, true) } else { random_sample(seed, true) }
 }
 
 fn Author.one_in(edit self, chances: Int) -> Bool { @rng.below(chances) == 0 }
@@ -239,7 +255,9 @@ fn Author.write_rows(edit self, take rows: List<Row>) -> List<Row> {
   var written = rows
   for edit row in written {
     row.at = @write("  ", "row{row.count} ")
-    for edit run in row.runs { run.at = @append("t{run.tile}{run.count} ") }
+    for edit run in row.runs {
+      run.at = @append("{@sample.tile_name(run.tile)}{run.count} ")
+    }
   }
 
   written
@@ -253,8 +271,15 @@ fn Author.add_piece(edit self) {
   }
 
   name = "p{@sample.pieces.size}"
-  _ = @write("piece {name}")
-  piece = Piece { name, rows: @write_rows(rows), joins_sides: @one_in(2), joins_ends: @one_in(2) }
+  at = @write("piece ", name)
+  piece = Piece {
+    name,
+    at,
+    rows: @write_rows(rows),
+    joins_sides: @one_in(2),
+    joins_ends: @one_in(2),
+  }
+
   if piece.joins_sides { _ = @write("  join east west") }
   if piece.joins_ends { _ = @write("  join north south") }
   _ = @write("end")
