@@ -101,6 +101,10 @@ pub spec fn Fabric.rings_of_size(self, size: Size) -> Int {
   @grid.tiles.sum(tile => @chart.tiles[tile].rings.count(ring => ring.size == size))
 }
 
+pub spec fn Fabric.empty_cell_count(self) -> Int {
+  @grid.tiles.count(tile => @chart.tiles[tile].rings.size == 0)
+}
+
 // Names a ring for the maker, as in r2c5.a.
 pub fn Fabric.label(self, ring: Size) -> Text {
   "{@grid.label(@rings[ring].cell)}.{@ring(ring).name.text}"

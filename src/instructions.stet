@@ -19,7 +19,7 @@ pub type Instructions {
   pub readonly links: Links,
   pub readonly steps: List<Step>,
 }
-  claim @fabric.rings.size <= 5_000_000
+  claim @fabric.rings.size + @fabric.empty_cell_count() <= 5_000_000
   claim @steps.size > 0
 
   // Every link meets its ring, unless it crosses the outer border or points into an empty cell, and

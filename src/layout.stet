@@ -67,14 +67,30 @@ pub fn lay_out(chart: Chart, piece: Piece, choice: Choice) -> Grid {
   extent = measure(piece.rows, extents, choice)
   rings = count_rings(chart, piece, choice, extents)
   if rings > max_rings {
+    counting = if has_empty_cells(chart, piece) { ", counting each empty cell as one" } else { "" }
     fail Mistake {
       at: piece.name.at,
-      message: "this piece would have {rings.text().with_commas()} rings, and the limit is "
-        + max_rings.with_commas(),
+      message: "this piece would have {rings.text().with_commas()} rings{counting}, and the limit "
+        + "is {max_rings.with_commas()}",
     }
   }
 
   unroll(chart, piece, choice, extents, extent)
+}
+
+fn has_empty_cells(chart: Chart, piece: Piece) -> Bool {
+  var has_some = List<Bool>()  // For each tile so far.
+  for tile in chart.tiles {
+    has_some.push(
+      if tile.rows.is_empty() { tile.rings.is_empty() } else { uses_any(tile.rows, has_some) }
+    )
+  }
+
+  uses_any(piece.rows, has_some)
+}
+
+fn uses_any(rows: [Row], is_marked: [Bool]) -> Bool {
+  rows.any(row => row.runs.any(run => is_marked[run.tile]))
 }
 
 // This is the first step whose time and memory grow with the piece.
@@ -241,7 +257,7 @@ fn count_rings(chart: Chart, piece: Piece, choice: Choice, extents: [Extent]) ->
 
     proof counts_tile(done, counts, chart.tiles, extents, choice)
     if tile.rows.is_empty() {
-      counts.push(tile.rings.size)
+      counts.push(max(tile.rings.size, 1))  // An empty cell takes memory too.
     } else {
       counts.push(count_rows(tile.rows, counts, choice))
     }

@@ -85,3 +85,14 @@ test "an empty cell is one cell wide and one high" {
   expect picture("tile post;row*2 b;end;piece p;row post .;end")
     == "13: this tile is 1 cell high, so it doesn't line up with its row"
 }
+
+test "each empty cell counts as one ring, and the message says so if the piece has any" {
+  holed = "tile hole;row a .;end;tile panel;row hole b;end;"
+  expect picture("{holed}piece p;row panel*1666667;end")
+    == "15: this piece would have 5,000,001 rings, counting each empty cell as one, and the limit "
+      + "is 5,000,000"
+  expect picture("{holed}piece p;row a*5000001;end;piece q;row panel .;end")
+    == "15: this piece would have 5,000,001 rings, and the limit is 5,000,000"
+  expect picture("piece p;row*16777216 .*16777216;end")
+    .starts_with("9: this piece would have 281,474,976,710,656 rings, counting each empty cell")
+}

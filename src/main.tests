@@ -462,14 +462,15 @@ test "so do the first 600 shaped charts" with scenarios {
 // Repeats each row of a random piece until it has too many rings, whatever else is wrong with it.
 test "too many rings come after a piece's shape, and before its other mistakes" (seed: u64)
     with scenarios {
-  sample = mixed_wire_sample(seed)
+  sample = mixed_wire_sample(seed, is_shaped: each(false, true))
+  counting = if model.has_empty_cells(sample) { ", counting each empty cell as one" } else { "" }
   rings = model.ring_count(sample)
   scale = 5_000_000 / (rings else 1) + 1
   with_tool(() => {
     ran = run_command("- --piece tall", input: sample.with_tall_piece(scale))
     if rings is some(count) {
       heading = "<stdin>:{sample.lines.size + 1}:7: error: this piece would have "
-        + "{(count * scale).with_commas()} rings, and the limit is 5,000,000\n"
+        + "{(count * scale).with_commas()} rings{counting}, and the limit is 5,000,000\n"
       expect is_refused(ran, heading) and ran.stderr.lines().size == 3
     } else {
       expect is_refused(ran, "doesn't line up")

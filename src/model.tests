@@ -47,10 +47,16 @@ fn picture_of(sample: Sample) -> Picture {
   paste(sample.pieces[sample.wanted].rows, pictures)
 }
 
-// Returns none if the piece is misshapen.
+// Counts each empty cell as one ring. Returns none if the piece is misshapen.
 pub fn ring_count(sample: Sample) -> Int? {
   picture = picture_of(sample) catch _ { return none }
-  picture.sum(line => line.sum(tile => Int(sample.tiles[tile].rings.size)))
+  tiles = picture.flat_map(line => line.map(tile => sample.tiles[tile]))
+  tiles.sum(tile => Int(tile.rings.size)) + tiles.count(tile => tile.is_empty_cell())
+}
+
+pub fn has_empty_cells(sample: Sample) -> Bool {
+  picture = picture_of(sample) catch _ { return false }
+  picture.any(line => line.any(tile => sample.tiles[tile].is_empty_cell()))
 }
 
 // Each ring's size, in reading order, and each link from both of its ends.
@@ -321,11 +327,6 @@ test "charts of mixed wire reach each way to be too tight" {
   expect refusals.count(found => found.any(a => {
     a.fault is :too_tight and found.any(b => b.fault is :overfull and b.at == a.at)
   })) >= 10
-}
-
-fn has_empty_cells(sample: Sample) -> Bool {
-  picture = picture_of(sample) catch _ { return false }
-  picture.any(line => line.any(tile => sample.tiles[tile].is_empty_cell()))
 }
 
 fn has_fault(sample: Sample, fault: Fault) -> Bool {

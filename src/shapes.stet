@@ -167,7 +167,8 @@ pub spec fn is_laid_out(grid: Grid, chart: Chart, piece: Piece, choice: Choice) 
     }
 }
 
-// Counts the piece's rings cell by cell.
+// Counts the piece's rings cell by cell, as the limit does: before any is left out, and with each
+// empty cell as one.
 pub spec fn ring_count(chart: Chart, piece: Piece, choice: Choice) -> Int {
   extent = piece_extent(chart, piece, choice) else return 0
   range_list(0, extent.width * extent.height)
@@ -187,7 +188,7 @@ pub spec fn rings_in_cell(
 
 pub spec fn rings_of(tile: Size?, tiles: [Tile]) -> Int {
   at = tile else return 0
-  tiles.get(at)?.rings.size else 0
+  max(tiles.get(at)?.rings.size else 0, 1)
 }
 
 pub spec fn can_lay_out(chart: Chart, piece: Piece, choice: Choice) -> Bool {

@@ -20,13 +20,15 @@ proof fn counts_each_ring(made: Instructions, size: Size) {
 
 proof fn counts_all_rings(fabric: Fabric, piece: Piece, choice: layout.Choice) {
   require shapes.is_laid_out(fabric.grid, fabric.chart, piece, choice)
-  claim fabric.rings.size == shapes.ring_count(fabric.chart, piece, choice)
+  claim fabric.rings.size + fabric.empty_cell_count()
+    == shapes.ring_count(fabric.chart, piece, choice)
 
   cells = fabric.grid.tiles
   tiles = fabric.chart.tiles
   prove cells[..cells.size] == cells
   prove fabric.rings.size == cells.sum(tile => Int(tiles[tile].rings.size))
-  prove fabric.rings.size == cells.sum(tile => shapes.rings_of(tile, tiles))
-  prove fabric.rings.size
+  prove fabric.rings.size + fabric.empty_cell_count()
+    == cells.sum(tile => shapes.rings_of(tile, tiles))
+  prove fabric.rings.size + fabric.empty_cell_count()
     == range_list(0, cells.size).sum(cell => shapes.rings_of(cells.get(cell), tiles))
 }

@@ -226,7 +226,11 @@ proof fn counts_tile(tile: Size, counts: [i128], tiles: [Tile], extents: [Extent
 
   spec rows = tiles[tile].rows
   claim tile_rings(tile, tiles, extents, choice)
-    == if rows.is_empty() { Int(tiles[tile].rings.size) } else { total_of(rows, counts, choice) }
+    == if rows.is_empty() {
+      max(Int(tiles[tile].rings.size), 1)
+    } else {
+      total_of(rows, counts, choice)
+    }
 
   if not rows.is_empty() {
     width = extents[tile].width
