@@ -1,6 +1,6 @@
 // What a chart says, with the place where it says each thing.
 import ./fit
-import ./mistakes { Span }
+import ./mistakes { Note, Span }
 import ./words { Word }
 
 pub data Chart {
@@ -12,6 +12,15 @@ pub data Chart {
 }
 
 pub data RingSize { name: Word, dimensions: fit.Dimensions }
+
+// Points at `row`, which is the row of the fit table that applies to a size.
+pub fn Chart.fit_note(self, size: RingSize, row: Size) -> Note {
+  Note {
+    at: @fit_places[row],
+    message: "`{size.name.text}` has an aspect ratio of {size.dimensions.ratio_text()}, so this "
+      + "row applies",
+  }
+}
 
 // A tile has either rings and links, and then it fills one cell of a piece, or rows of other tiles.
 // Those come before it in the chart, so no tile contains itself. Only the tile named `.` has
@@ -62,7 +71,10 @@ fn can_link(rings: [Ring], link: Link) -> Bool {
 }
 
 // `size` is a position in the chart's sizes.
-pub data Ring { name: Word, size: Size }
+pub data Ring { name: Word, size: Size, needs: Needs? = none }
+
+// A copy of a ring only stays if it's linked with at least this many rings that stay.
+pub data Needs { links: Size, at: Span } where links >= 1
 
 // Links the tile's own ring at position `from` with the ring named `to`, in the cell that lies in
 // `direction`. Which tile is in that cell isn't known until the piece is laid out.

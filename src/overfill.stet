@@ -3,7 +3,7 @@ import ./chart { RingSize }
 import ./fabric { Fabric }
 import ./fit
 import ./links { Links }
-import ./mistakes { Mistake, Note }
+import ./mistakes { Mistake }
 
 fn size_of(fabric: Fabric, ring: Size) -> read RingSize {
   claim fabric.size_of(ring) is some(size) and result == fabric.chart.sizes[size]
@@ -57,18 +57,11 @@ pub fn overfull_rings(fabric: Fabric, links: Links) -> List<Mistake> {
 }
 
 fn overfull(fabric: Fabric, ring: Size, others: [Size]) -> Mistake {
-  size = size_of(fabric, ring)
   names = others.sorted().map(other => fabric.label(other)).join(", ")
   Mistake {
     at: fabric.ring(ring).name.at,
     message: "{fabric.label(ring)} is overfull: it holds {capacity(fabric, ring).with_noun("ring")}"
       + ", but is linked with {others.size}: {names}",
-    notes: [
-      Note {
-        at: fabric.chart.fit_places[fit_row(fabric, ring)],
-        message: "`{size.name.text}` has an aspect ratio of {size.dimensions.ratio_text()}, so "
-          + "this row applies",
-      },
-    ],
+    notes: [fabric.chart.fit_note(size_of(fabric, ring), fit_row(fabric, ring))],
   }
 }

@@ -1,7 +1,8 @@
 // Turns a chart's text into a Chart, and fails with its first Mistake. README.md has the notation.
 import unicode
 import ./chart {
-  Chart, Count, Dimension, Direction, Link, Piece, Repeats, Ring, RingSize, Row, Run, Seams, Tile,
+  Chart, Count, Dimension, Direction, Link, Needs, Piece, Repeats, Ring, RingSize, Row, Run, Seams,
+  Tile,
 }
 import ./fit
 import ./mistakes { Mistake, Note, Span }
@@ -44,7 +45,7 @@ pub fn split_lines(text: Str) -> List<Str> {
 }
 
 pub fn parse(lines: [Str]) -> Chart {
-  claim if succeeds { has_usable_table(result) }
+  claim if succeeds { has_usable_table(result) and holds_its_needs(result) }
 
   var parser = Parser { lines }
   loop {
@@ -54,6 +55,7 @@ pub fn parse(lines: [Str]) -> Chart {
   }
 
   check_fit_table(parser.chart)
+  check_needs(parser.chart)
   take parser.chart
 }
 
@@ -167,14 +169,22 @@ fn ring_names(edit line: Line) -> List<Word> {
   names
 }
 
-// ring a b: steel
+// ring a b: steel needs 2
 fn Parser.add_rings(self, edit line: Line, edit tile: Tile, edit rings: Names) {
   names = ring_names(edit line)
   size = @sizes.find(line.name("a size's name"))
+  needs = if line.eat("needs") { needed_links(edit line) } else { none }
   for name in names {
     rings.define(name)
-    tile.add_ring(Ring { name, size })
+    tile.add_ring(Ring { name, size, needs })
   }
+}
+
+fn needed_links(edit line: Line) -> Needs {
+  wanted = "how many links it needs, as a whole number of 1 or more"
+  word = line.word(wanted)
+  if word.whole_number() is some(links) and links >= 1 { return Needs { links, at: word.at } }
+  fail word.is_not(wanted)
 }
 
 // link a b: c east.d
@@ -333,6 +343,42 @@ fn check_fit_table(chart: Chart) {
       at: size.name.at,
       message: "`{size.name.text}` has an aspect ratio of {size.dimensions.ratio_text()}, and no "
         + "`ratio` line is that low",
+    }
+  }
+}
+
+// In a consistent table, the row that applies to a size holds the most of any that it reaches.
+pub spec fn can_hold(chart: Chart, ring: Ring) -> Bool {
+  needs = ring.needs else return true
+  ring.size < chart.sizes.size and any row in chart.fit_table {
+    fit.reaches(chart.sizes[ring.size].dimensions, row.ratio) and needs.links <= row.holds
+  }
+}
+
+pub spec fn holds_its_needs(chart: Chart) -> Bool {
+  every tile in chart.tiles {
+    every ring in tile.rings { can_hold(chart, ring) }
+  }
+}
+
+// This waits for the end of the chart, since the table may come after the tiles.
+fn check_needs(chart: Chart) {
+  proved require has_usable_table(chart)
+  claim succeeds == holds_its_needs(chart)
+
+  for tile in chart.tiles {
+    for ring in tile.rings {
+      needs = ring.needs else continue
+      size = chart.sizes[ring.size]
+      row = fit.find_row(chart.fit_table, size.dimensions) else panic("every size has a row")
+      holds = chart.fit_table[row].holds
+      if needs.links <= holds { continue }
+      fail Mistake {
+        at: needs.at,
+        message: "`{ring.name.text}` needs {needs.links.with_noun("link")}, but a ring of "
+          + "`{size.name.text}` only holds {holds.with_noun("ring")}",
+        notes: [chart.fit_note(size, row)],
+      }
     }
   }
 }

@@ -62,6 +62,31 @@ test "mistakes in rings" {
   expect tile_complaint("ring c, d: s") == "5:6: error: expected a ring's name, but found `c,`"
 }
 
+test "`needs` is for each ring of its line, and can still be a name" {
+  chart = "{start}size needs wire 1 inner 3;tile t;ring a b: s needs 2;ring needs: needs;"
+    + "ring c: needs needs 4;end"
+  rings = parse(chart.split(';').list()).tiles[0].rings
+  expect rings.map(ring => Int(ring.needs?.links else 0)) == [2, 2, 0, 4]
+}
+
+test "what a ring needs is a whole number of 1 or more" {
+  expected = "5:17: error: expected how many links it needs, as a whole number of 1 or more"
+  number = each("0", "-1", "+2", "1.5", "two", "99999999999999999999")
+  expect tile_complaint("ring c: s needs {number}") == "{expected}, but found `{number}`"
+  expect tile_complaint("ring c: s needs") == expected.replace("5:17", "5:16")
+}
+
+test "a ring can't need more than its size holds, wherever the table is" {
+  expect tile_complaint("ring c d: s needs 4") == "accepted"
+  expect tile_complaint("ring c d: s needs 5")
+    == "5:19: error: `c` needs 5 links, but a ring of `s` only holds 4 rings"
+
+  late_table =
+    "size s wire 1 inner 3;tile t;ring a: s needs 12;end;ratio 2 holds 2;ratio 4 holds 20"
+  expect underlined(late_table) == ["3: 12", "5: ratio 2 holds 2"]
+  expect complaint("{late_table};ratio 3 holds 12") == "accepted"
+}
+
 test "a name may be a word in Hindi or Thai, or have an accent that's saved by itself" {
   expect tile_complaint("ring {each("छल्ला", "ห่วง", "gro\u{308}ße", "輪１")}: s") == "accepted"
 }
@@ -151,7 +176,7 @@ test "a word that starts no statement" {
 
 // Has every kind of statement, with a space between any two words.
 const every_statement =
-  "{start}tile t;ring a b : s;link a : b east.a;end;tile u;row * 2 t * 3 t;end;"
+  "{start}tile t;ring a b : s;ring c : s needs 2;link a : b east.a;end;tile u;row * 2 t * 3 t;end;"
     + "piece p;row * height u * width u;join east west;end"
 
 test "a stray word is pointed at, whichever word it replaces or follows" {
