@@ -133,6 +133,11 @@ pub spec fn Fabric.link_count(self, ring: Size) -> Int {
   range_list(0, @rings.size).count(other => @is_linked(ring, other))
 }
 
+// `rings` says of each ring whether it counts.
+pub spec fn Fabric.links_among(self, ring: Size, rings: [Bool]) -> Int {
+  range_list(0, @rings.size).count(other => @is_linked(ring, other) and rings.get(other) == true)
+}
+
 // Says whether every link finds a ring of the name that it asks for, unless it crosses the outer
 // border or points into an empty cell.
 pub spec fn Fabric.joins_up(self) -> Bool {
