@@ -24,11 +24,20 @@ spec fn touches(links: Links, rings: [Size], ring: Size) -> Bool {
   any other in rings { links.joins(ring, other) }
 }
 
-pub fn plan(links: Links) -> List<Step> {
-  // Each ring is added once.
-  claim result.size == links.partners.size
+// Says whether `stays` covers every ring, and those that are left out have no links.
+pub spec fn is_trimmed(links: Links, stays: [Bool]) -> Bool {
+  stays.size == links.partners.size and every others in links.partners {
+    every other in others { stays[other] }
+  }
+}
+
+pub fn plan(links: Links, stays: [Bool]) -> List<Step> {
+  proved require is_trimmed(links, stays)
+
+  // Each ring that stays is added once, and no other.
+  claim result.size == stays.count(kept => kept)
   claim every step in result { step.ring < links.partners.size }
-  claim every ring in 0..links.partners.size { result.map(step => step.ring).count_of(ring) == 1 }
+  claim every ring, kept in stays { result.map(step => step.ring).count_of(ring) == Int(kept) }
 
   // Each link is made once, and no other is made.
   claim every a: Size, b: Size { times_linked(result, a, b) == Int(links.joins(a, b)) }
@@ -43,7 +52,7 @@ pub fn plan(links: Links) -> List<Step> {
     if step.through.is_empty() { is_finished(links, result.map(each => each.ring)[..at]) }
   }
 
-  order = choose_order(links)
+  order = choose_order(links, stays)
   var steps = List<Step>(), is_added = List.filled(links.partners.size, false)
   for at, ring in order {
     invariant steps.map(step => step.ring) == order[..at]
@@ -79,10 +88,11 @@ fn already_there(links: Links, ring: Size, is_added: [Bool]) -> List<Size> {
 
 // Always adds the first ring in reading order that goes through the work so far. So the work grows
 // row by row, and a ring is only left loose if it starts a separate part.
-fn choose_order(links: Links) -> List<Size> {
-  claim result.size == links.partners.size
+fn choose_order(links: Links, stays: [Bool]) -> List<Size> {
+  proved require is_trimmed(links, stays)
+  claim result.size == stays.count(kept => kept)
   claim every ring in result { ring < links.partners.size }
-  claim every ring in 0..links.partners.size { result.count_of(ring) == 1 }
+  claim every ring, kept in stays { result.count_of(ring) == Int(kept) }
   claim every at, ring in result {
     touches(links, result[..at], ring) or is_finished(links, result[..at])
   }
@@ -90,12 +100,13 @@ fn choose_order(links: Links) -> List<Size> {
   var order = List<Size>(), is_added = List.filled(links.partners.size, false)
   var within_reach = Heap<Size>()
   for start in 0..links.partners.size {
-    invariant every ring in 0..start { is_added[ring] }
+    invariant every ring in 0..start { is_added[ring] == stays[ring] }
     invariant within_reach.items().is_empty() and is_finished(links, order)
     invariant every at, each in order {
       touches(links, order[..at], each) or is_finished(links, order[..at])
     }
 
+    if not stays[start] { continue }
     var ring: Size = start
     loop {
       invariant is_added[start] or ring == start

@@ -6,18 +6,27 @@ fn linked(ring_count: Size, pairs: [(Int, Int)]) -> Links {
   links
 }
 
+fn plan_all(links: Links) -> List<Step> { plan(links, List.filled(links.partners.size, true)) }
+
 fn outline(steps: [Step]) -> Text { steps.map(step => "{step.ring}{step.through}").join(" ") }
 
 test "a loop is closed by its last ring" {
-  expect outline(plan(linked(4, [(3, 0), (0, 1), (1, 2), (2, 3)]))) == "0[] 1[0] 2[1] 3[0, 2]"
+  expect outline(plan_all(linked(4, [(3, 0), (0, 1), (1, 2), (2, 3)]))) == "0[] 1[0] 2[1] 3[0, 2]"
 }
 
 test "a ring waits until there's something for it to go through" {
-  expect outline(plan(linked(4, [(0, 3), (1, 3), (1, 2)]))) == "0[] 3[0] 1[3] 2[1]"
+  expect outline(plan_all(linked(4, [(0, 3), (1, 3), (1, 2)]))) == "0[] 3[0] 1[3] 2[1]"
 }
 
 test "one part is finished before the next is started" {
-  expect outline(plan(linked(5, [(0, 2), (1, 4)]))) == "0[] 2[0] 1[] 4[1] 3[]"
+  expect outline(plan_all(linked(5, [(0, 2), (1, 4)]))) == "0[] 2[0] 1[] 4[1] 3[]"
+}
+
+test "a ring that's left out isn't added, and what it joined falls apart" {
+  stays = [false, true, false, true, true]
+  var links = linked(5, [(0, 1), (1, 2), (2, 3), (3, 4)])
+  links.keep_among(stays)
+  expect outline(plan(links, stays)) == "1[] 3[] 4[3]"
 }
 
 type Number = Int where 0 <= it < 8
@@ -30,5 +39,5 @@ test "only the first ring of each part is loose" (pairs: List<(Number, Number)>)
     if parts.union(a, b) { expected -= 1 }
   }
 
-  expect part_count(plan(links)) == expected
+  expect part_count(plan_all(links)) == expected
 }

@@ -15,10 +15,10 @@ pub spec fn side_by_side(fabric: Fabric, a: Size, b: Size) -> Int {
   dimensions(fabric, a).wire.units + (if a == b { 0 } else { dimensions(fabric, b).wire.units })
 }
 
-// Says whether any one or two of the rings that are linked with a ring fit inside it.
-pub spec fn lets_wires_through(fabric: Fabric) -> Bool {
+// Says whether, of the rings that stay, any one or two that are linked with a ring fit inside it.
+pub spec fn lets_wires_through(fabric: Fabric, stays: [Bool]) -> Bool {
   every ring: Size, a: Size, b: Size {
-    if fabric.is_linked(ring, a) and fabric.is_linked(ring, b) {
+    if fabric.is_linked_among(ring, a, stays) and fabric.is_linked_among(ring, b, stays) {
       side_by_side(fabric, a, b) <= dimensions(fabric, ring).inner.units
     }
   }
@@ -60,8 +60,11 @@ data Squeeze { ring: Size, needed: i128 }
 // Reports each ring of the chart once, at the copy that needs the most room.
 pub fn tight_rings(fabric: Fabric, links: Links) -> List<Mistake> {
   proved require links.partners.size == fabric.rings.size
-  proved require every a: Size, b: Size { links.joins(a, b) == fabric.is_linked(a, b) }
-  claim result.is_empty() == lets_wires_through(fabric)
+  claim result.is_empty() == every ring: Size, a: Size, b: Size {
+    if links.joins(ring, a) and links.joins(ring, b) {
+      side_by_side(fabric, a, b) <= dimensions(fabric, ring).inner.units
+    }
+  }
 
   var tightest = Map<Span, Squeeze>()
   for ring, others in links.partners {

@@ -128,12 +128,12 @@ pub spec fn Fabric.is_linked(self, a: Size, b: Size) -> Bool {
   @states_link(a, b) or @states_link(b, a)
 }
 
-// Counts the rings that are linked with this one, whichever tile states the link.
-pub spec fn Fabric.link_count(self, ring: Size) -> Int {
-  range_list(0, @rings.size).count(other => @is_linked(ring, other))
+// Here and below, `rings` says of each ring whether it counts.
+pub spec fn Fabric.is_linked_among(self, a: Size, b: Size, rings: [Bool]) -> Bool {
+  @is_linked(a, b) and rings.get(a) == true and rings.get(b) == true
 }
 
-// `rings` says of each ring whether it counts.
+// Counts the rings that are linked with this one, whichever tile states the link.
 pub spec fn Fabric.links_among(self, ring: Size, rings: [Bool]) -> Int {
   range_list(0, @rings.size).count(other => @is_linked(ring, other) and rings.get(other) == true)
 }

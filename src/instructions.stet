@@ -8,6 +8,7 @@ import ./links { Links }
 import ./mistakes { Mistake }
 import ./overfill
 import ./shapes
+import ./trim
 import ./tube
 
 part proofs/instructions
@@ -16,27 +17,31 @@ part proofs/instructions
 pub type Instructions {
   pub readonly name: Text,
   pub readonly fabric: Fabric,
+  pub readonly stays: List<Bool>,  // False for each ring that's left out.
   pub readonly links: Links,
   pub readonly steps: List<Step>,
 }
   claim @fabric.rings.size + @fabric.empty_cell_count() <= 5_000_000
   claim @steps.size > 0
 
+  // Each ring that stays has the links that it needs, and no other ring could have stayed.
+  claim trim.meets_needs(@fabric, @stays) and trim.keeps_all_it_can(@fabric, @stays)
+
   // Every link meets its ring, unless it crosses the outer border or points into an empty cell, and
   // no ring is overfull.
-  claim @fabric.joins_up() and overfill.has_room(@fabric)
+  claim @fabric.joins_up() and overfill.has_room(@fabric, @stays)
 
   // No ring has to go around a wire, or two wires, that it's too small for.
-  claim clearance.lets_wires_through(@fabric)
+  claim clearance.lets_wires_through(@fabric, @stays)
 
-  // The list adds each ring once.
-  claim @steps.size == @fabric.rings.size
+  // The list adds each ring that stays once, and no other.
+  claim @steps.size == @stays.count(kept => kept)
   claim every step in @steps { step.ring < @fabric.rings.size }
-  claim every ring in 0..@fabric.rings.size { @steps.map(step => step.ring).count_of(ring) == 1 }
+  claim every ring, kept in @stays { @steps.map(step => step.ring).count_of(ring) == Int(kept) }
 
-  // It makes each link of the chart once, and no other.
+  // It makes each of the chart's links between two of them once, and no other.
   claim every a: Size, b: Size {
-    assembly.times_linked(@steps, a, b) == Int(@fabric.is_linked(a, b))
+    assembly.times_linked(@steps, a, b) == Int(@fabric.is_linked_among(a, b, @stays))
   }
 
   // It only sends a ring through rings that are there already.
@@ -46,12 +51,13 @@ pub type Instructions {
 
 pub data Refusal { mistakes: List<Mistake> }
 
-pub spec fn is_sound(fabric: Fabric) -> Bool {
+// Links and girth are judged on all the rings, and fit on those that stay.
+pub spec fn is_sound(fabric: Fabric, stays: [Bool]) -> Bool {
   fabric.joins_up()
-    and overfill.has_room(fabric)
-    and clearance.lets_wires_through(fabric)
     and tube.keeps_links_apart(fabric)
-    and fabric.rings.size > 0
+    and overfill.has_room(fabric, stays)
+    and clearance.lets_wires_through(fabric, stays)
+    and stays.has(true)
 }
 
 pub fn work_out(chart: Chart, piece: Piece, choice: layout.Choice) -> Instructions {
@@ -64,23 +70,30 @@ pub fn work_out(chart: Chart, piece: Piece, choice: layout.Choice) -> Instructio
 
   // A piece that can be laid out is accepted just when it's sound, and a refusal has a reason.
   claim if shapes.can_lay_out(chart, piece, choice) {
-    succeeds == is_sound(Fabric(chart, layout.lay_out(chart, piece, choice)))
+    whole = Fabric(chart, layout.lay_out(chart, piece, choice))
+    succeeds == is_sound(whole, trim.rings_that_stay(whole, whole.link_up()))
   }
 
   claim if fails Refusal { mistakes } { mistakes.size > 0 }
 
   // The steps are in the order that `plan` gives.
   claim if succeeds {
-    result.links == result.fabric.link_up() and result.steps == assembly.plan(result.links)
+    result.steps == assembly.plan(result.links, result.stays) and every a: Size, b: Size {
+      result.links.joins(a, b) == result.fabric.is_linked_among(a, b, result.stays)
+    }
   }
 
   grid = layout.lay_out(chart, piece, choice) catch e { fail Refusal { mistakes: [e] } }
   fabric = Fabric(chart, grid)
   proof counts_all_rings(fabric, piece, choice)
   tube.check_girth(fabric) catch e { fail Refusal { mistakes: [e] } }
-  links = fabric.link_up()
-  prove every ring, others in links.partners { others.size == fabric.link_count(ring) } by {
-    counts_links(fabric, links, ring)
+  var links = fabric.link_up()
+  stays = trim.rings_that_stay(fabric, links)
+  links.keep_among(stays)
+  prove every ring, others in links.partners {
+    if stays[ring] { others.size == fabric.links_among(ring, stays) }
+  } by {
+    counts_links(fabric, links, ring, stays)
   }
 
   // The sort is stable, so a ring that's both overfull and too tight is reported in that order.
@@ -91,28 +104,47 @@ pub fn work_out(chart: Chart, piece: Piece, choice: layout.Choice) -> Instructio
     fail Refusal { mistakes: found.sorted_by(it => (it.at.line, it.at.start)) }
   }
 
-  if fabric.rings.is_empty() {
-    message = "this piece has no rings, only empty cells"
-    fail Refusal { mistakes: [Mistake { at: piece.name.at, message }] }
-  }
+  if not stays.has(true) { fail Refusal { mistakes: [no_rings(piece, fabric)] } }
 
-  steps = assembly.plan(links)
-  Instructions { name: piece.name.text, fabric, links, steps }
+  steps = assembly.plan(links, stays)
+  Instructions { name: piece.name.text, fabric, stays, links, steps }
 }
 
-// Counts the rings of each of the chart's sizes.
+fn no_rings(piece: Piece, fabric: Fabric) -> Mistake {
+  reason = if fabric.rings.is_empty() {
+    "only empty cells"
+  } else {
+    "since each one is left out for too few links"
+  }
+
+  Mistake { at: piece.name.at, message: "this piece has no rings, {reason}" }
+}
+
+pub fn Instructions.left_out_count(self) -> Size {
+  claim result == @stays.count(kept => not kept)
+
+  @fabric.rings.size - @steps.size
+}
+
+pub spec fn Instructions.left_out_of_size(self, size: Size) -> Int {
+  range_list(0, @stays.size).count(ring => not @stays[ring] and @fabric.size_of(ring) == size)
+}
+
+// Counts the rings that stay, for each of the chart's sizes.
 pub fn Instructions.totals(self) -> List<Int> {
   claim result.size == @fabric.chart.sizes.size
 
-  // They're the rings that the list uses, and no ring is left out of them.
+  // They're the rings that the list uses, and no ring of the list is missing from them.
   claim every size, total in result {
     total == @steps.count(step => @fabric.size_of(step.ring) == size)
   }
 
   claim result.sum() == @steps.size
 
-  // They're also what a count of the piece's cells gives, without looking at the list.
-  claim every size, total in result { total == @fabric.rings_of_size(size) } by {
+  // They're also what a count of the piece's cells gives, less the rings that are left out.
+  claim every size, total in result {
+    total == @fabric.rings_of_size(size) - @left_out_of_size(size)
+  } by {
     counts_each_ring(self, size)
   }
 

@@ -36,6 +36,17 @@ pub fn Links.add(edit self, a: Size, b: Size) {
   @partners[b].push(a)
 }
 
+// Removes each link that isn't between two rings that stay. The rings keep their numbers.
+pub fn Links.keep_among(edit self, stays: [Bool]) {
+  require stays.size == @partners.size
+  claim @partners.size == old @partners.size
+  claim every a: Size, b: Size {
+    @joins(a, b) == ((old self).joins(a, b) and stays[a] and stays[b])
+  }
+
+  for ring, edit others in @partners { others.retain(other => stays[ring] and stays[other]) }
+}
+
 pub proof fn counts_partners(links: Links, ring: Size) {
   require ring < links.partners.size
   claim links.partners[ring].size

@@ -411,6 +411,215 @@ test "a piece of empty cells alone is refused" with scenarios {
   })
 }
 
+const earring = """
+  ratio 2.9 holds 4
+  size steel wire 1.2 inner 4.8
+
+  tile pair
+    ring a: steel
+    ring b: steel needs 2
+    link b: a east.a south.a southeast.a
+  end
+
+  piece earring
+    row pair*5
+    row . pair*3 .
+    row .*2 pair .*2
+  end
+  """
+
+test "rings with too few links are left out of the list, the totals and the counts" with scenarios {
+  stdout = """
+    earring: 3 rows by 5 columns, flat
+    15 rings and 20 links
+    3 rings left out for too few links
+
+    Ring totals
+    size   wire  inner  ratio  rings
+    steel   1.2    4.8   4.00     15
+
+    Assembly
+     1. r1c1.a (steel) to start
+     2. r1c1.b (steel) through r1c1.a
+     3. r1c2.a (steel) through r1c1.b
+     4. r1c2.b (steel) through r1c2.a
+     5. r1c3.a (steel) through r1c2.b
+     6. r1c3.b (steel) through r1c3.a
+     7. r1c4.a (steel) through r1c3.b
+     8. r1c4.b (steel) through r1c4.a
+     9. r1c5.a (steel) through r1c4.b
+    10. r2c2.a (steel) through r1c1.b, r1c2.b
+    11. r2c2.b (steel) through r2c2.a
+    12. r2c3.a (steel) through r1c2.b, r1c3.b, r2c2.b
+    13. r2c3.b (steel) through r2c3.a
+    14. r2c4.a (steel) through r1c3.b, r1c4.b, r2c3.b
+    15. r3c3.a (steel) through r2c2.b, r2c3.b
+
+    """
+  with_tool(() => {
+    expect run_command("-", input: earring) == CommandResult { stdout }
+  })
+}
+
+const tagged = """
+  ratio 2.5 holds 2
+  ratio 4.0 holds 3
+  size large wire 1.2 inner 6.0
+  size small wire 1.0 inner 3.0
+  size thick wire 5.5 inner 20
+
+  # r2c2.hub would be overfull, and too tight, if the rings that are left out counted.
+  tile unit
+    ring hub: large
+    ring right down: small needs 2
+    ring tag: thick needs 2
+    link right: hub east.hub
+    link down: hub south.hub
+    link tag: hub
+  end
+
+  piece two
+    row unit unit . unit
+    row unit unit . .
+  end
+  """
+
+test "only rings that stay can make a ring overfull or too tight, or be named for it"
+    with scenarios {
+  stdout = """
+    two: 2 rows by 4 columns, flat
+    9 rings and 8 links, in 2 separate parts
+    11 rings left out for too few links
+
+    Ring totals
+    size   wire  inner  ratio  rings
+    large   1.2      6   5.00      5
+    small     1      3   3.00      4
+
+    Assembly
+    1. r1c1.hub (large) to start
+    2. r1c1.right (small) through r1c1.hub
+    3. r1c1.down (small) through r1c1.hub
+    4. r1c2.hub (large) through r1c1.right
+    5. r1c2.down (small) through r1c2.hub
+    6. r2c1.hub (large) through r1c1.down
+    7. r2c1.right (small) through r2c1.hub
+    8. r2c2.hub (large) through r1c2.down, r2c1.right
+    9. r1c4.hub (large) to start a separate part
+
+    """
+  with_tool(() => {
+    expect run_command("-", input: tagged) == CommandResult { stdout }
+
+    cramped = tagged.replace("holds 3", "holds 2").replace("unit . unit", "unit unit unit")
+    expect is_refused(
+      run_command("-", input: cramped),
+      "r1c2.hub is overfull: it holds 2 rings, but is linked with 3: r1c1.right, r1c2.right, "
+        + "r1c2.down\n",
+    )
+  })
+}
+
+// A chain whose units each need both of their neighbors.
+fn clasped_chain(row: Str) -> Text {
+  """
+    ratio 2.5 holds 2
+    size steel wire 1 inner 3.5
+    tile clasp
+      ring a: steel
+      link a: east.a
+    end
+    tile unit
+      ring a: steel needs 2
+      link a: east.a
+    end
+    piece chain
+      row {row}
+    end
+    """
+}
+
+test "a long strip unravels to its clasp" with scenarios {
+  stdout = """
+    chain: 1 row by 300,001 columns, flat
+    1 ring and 0 links
+    300,000 rings left out for too few links
+
+    Ring totals
+    size   wire  inner  ratio  rings
+    steel     1    3.5   3.50      1
+
+    Assembly
+    1. r1c1.a (steel) to start
+
+    """
+  with_tool(() => {
+    expect run_command("- --width 300000", input: clasped_chain("clasp unit*width"))
+      == CommandResult { stdout }
+    expect run_command("-", input: clasped_chain("clasp unit")).stdout.lines()[2]
+      == "1 ring left out for too few links"
+  })
+}
+
+const misspelled_strip = """
+  ratio 2.5 holds 2
+  ratio 4.0 holds 4
+  size large wire 1.2 inner 6.0
+  size small wire 1.0 inner 3.0
+
+  tile unit
+    ring hub: large
+    ring right down: small needs 2
+    link right: hub east.hbu
+    link down: hub south.hub
+  end
+
+  piece strip
+    row unit*3
+  end
+  """
+
+test "a misspelling or a narrow tube is never trimmed away" with scenarios {
+  with_tool(() => {
+    expect is_refused(run_command("-", input: misspelled_strip), "no ring of that name")
+
+    misspelled = run_command("-", input: clasped_chain("unit*3").replace("east.a", "east.b"))
+    expect is_refused(misspelled, "no ring of that name") and not is_refused(misspelled, "no rings")
+    expect is_refused(
+      run_command("-", input: clasped_chain("unit*2\njoin east west")),
+      "too narrow",
+    )
+  })
+}
+
+test "a piece that unravels altogether is refused" with scenarios {
+  chart = european.replace("ring a b: steel", "ring a: steel needs 3\nring b: steel needs 4")
+  stderr = """
+    <stdin>:13:7: error: this piece has no rings, since each one is left out for too few links
+      13 | piece sheet
+         |       ^^^^^
+
+    """
+  with_tool(() => {
+    expect run_command("- --width 6 --height 6", input: chart)
+      == CommandResult { exit_code: 1, stderr }
+  })
+}
+
+test "the limit counts empty cells, and rings that would be left out" with scenarios {
+  chart = earring.replace("piece earring", "piece sparse\nrow pair .*width\nend\npiece earring")
+  with_tool(() => {
+    expect is_refused(
+      run_command("- --width 4999999", input: chart),
+      "5,000,001 rings, counting each empty cell as one, and the limit is 5,000,000",
+    )
+    expect is_refused(
+      run_command("-", input: clasped_chain("clasp unit*5000000")),
+      "5,000,001 rings, and the limit is 5,000,000",
+    )
+  })
+}
+
 // `chart` is the sample's lines as they're saved.
 fn compare_with_model(sample: Sample, chart: Str) {
   ran = run_command(sample.arguments(), input: chart)

@@ -31,9 +31,11 @@ pub fn capacity(fabric: Fabric, ring: Size) -> Size {
   fabric.chart.fit_table[fit_row(fabric, ring)].holds
 }
 
-// Says whether every ring has room for all the rings that the chart links it with.
-pub spec fn has_room(fabric: Fabric) -> Bool {
-  every ring in 0..fabric.rings.size { fabric.link_count(ring) <= capacity(fabric, ring) }
+// Says whether every ring that stays has room for all those that stay and are linked with it.
+pub spec fn has_room(fabric: Fabric, stays: [Bool]) -> Bool {
+  every ring in 0..fabric.rings.size {
+    if stays.get(ring) == true { fabric.links_among(ring, stays) <= capacity(fabric, ring) }
+  }
 }
 
 // Reports each ring of the chart once, at its fullest copy, which is the one to choose a size for.

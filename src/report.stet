@@ -18,8 +18,16 @@ fn heading(made: Instructions) -> Text {
   link_count = made.steps.sum(step => Int(step.through.size))
   parts = assembly.part_count(made.steps)
   in_parts = if parts > 1 { ", in {parts.with_commas()} separate parts" } else { "" }
+  left_out = made.left_out_count()
+  trimmed = if left_out > 0 {
+    "{left_out.with_noun("ring")} left out for too few links\n"
+  } else {
+    ""
+  }
+
   "{made.name}: {grid.height.with_noun("row")} by {grid.width.with_noun("column")}, {shape(grid.seams)}\n"
     + "{made.steps.size.with_noun("ring")} and {link_count.with_noun("link")}{in_parts}\n"
+    + trimmed
 }
 
 fn shape(seams: Seams) -> Str {

@@ -7,16 +7,17 @@ spec fn Fabric.is_stated_by(self, cell: Int, link_count: Int, a: Size, b: Size) 
   }
 }
 
-pub proof fn counts_links(fabric: Fabric, links: Links, ring: Size) {
+pub proof fn counts_links(fabric: Fabric, links: Links, ring: Size, rings: [Bool]) {
   require ring < links.partners.size, links.partners.size == fabric.rings.size
-  require every a: Size, b: Size { links.joins(a, b) == fabric.is_linked(a, b) }
-  claim links.partners[ring].size == fabric.link_count(ring)
+  require every a: Size, b: Size { links.joins(a, b) == fabric.is_linked_among(a, b, rings) }
+  require rings.get(ring) == true
+  claim links.partners[ring].size == fabric.links_among(ring, rings)
 
   counts_partners(links, ring)
   count_same(
     range_list(0, fabric.rings.size),
     other => links.joins(ring, other),
-    other => fabric.is_linked(ring, other),
+    other => fabric.is_linked(ring, other) and rings.get(other) == true,
   )
 }
 

@@ -2,7 +2,7 @@ part of instructions
 
 proof fn counts_each_ring(made: Instructions, size: Size) {
   claim made.steps.count(step => made.fabric.size_of(step.ring) == size)
-    == made.fabric.rings_of_size(size)
+    == made.fabric.rings_of_size(size) - made.left_out_of_size(size)
 
   numbers = range_list(0, made.fabric.rings.size)
   added = made.steps.map(step => Int(step.ring))
