@@ -71,14 +71,18 @@ pub type Outcome = made(Weave, printed: Text) | refused(List<Complaint>)
 
 pub fn outcome_of(sample: Sample) -> Outcome {
   picture = picture_of(sample) catch complaint { return :refused([complaint]) }
-  (weave, unmet) = weave_of(sample, picture) catch complaint { return :refused([complaint]) }
+  (whole, unmet) = weave_of(sample, picture) catch complaint { return :refused([complaint]) }
+  weave = trimmed(sample, picture, whole)
   complaints = unmet + overfull_rings(sample, picture, weave) + tight_rings(sample, picture, weave)
   if complaints.is_empty() and weave.sizes.is_empty() {
     return :refused([Complaint { fault: :no_rings, at: sample.pieces[sample.wanted].at }])
   }
 
   if complaints.is_empty() {
-    return :made(weave, instructions_for(sample, picture, weave))
+    return :made(
+      weave,
+      instructions_for(sample, picture, weave, whole.sizes.size - weave.sizes.size),
+    )
   }
 
   // No line of a random chart has more than one ring or link.
@@ -145,6 +149,27 @@ fn copies(picture: Picture, tile: Int, ring: Str) -> List<Text> {
   labels
 }
 
+// Goes over the whole weave again and again, until no ring is short of links.
+fn trimmed(sample: Sample, picture: Picture, whole: Weave) -> Weave {
+  var weave = whole
+  loop {
+    var short = List<Text>()
+    for at, tile in sample.tiles {
+      for ring in tile.rings {
+        for label in copies(picture, at, ring.name) {
+          if weave.sizes.has(label) and weave.partners(label).size < ring.needs {
+            short.push(label)
+          }
+        }
+      }
+    }
+
+    if short.is_empty() { return weave }
+    weave.sizes.retain((label, _) => not short.has(label))
+    weave.links.retain(link => not short.has(link.0) and not short.has(link.1))
+  }
+}
+
 fn overfull_rings(sample: Sample, picture: Picture, weave: Weave) -> List<Complaint> {
   var complaints = List<Complaint>()
   for at, tile in sample.tiles {
@@ -197,7 +222,7 @@ fn tight_rings(sample: Sample, picture: Picture, weave: Weave) -> List<Complaint
   complaints
 }
 
-fn instructions_for(sample: Sample, picture: Picture, weave: Weave) -> Text {
+fn instructions_for(sample: Sample, picture: Picture, weave: Weave, left_out: Int) -> Text {
   var list = "", parts = 0, left = weave.sizes.keys(), added = Set<Text>(), reached = Set<Text>()
   while not left.is_empty() {
     ring = left.remove(left.find_where(each => reached.has(each)) else 0)
@@ -215,7 +240,11 @@ fn instructions_for(sample: Sample, picture: Picture, weave: Weave) -> Text {
     }
   }
 
-  top = heading(sample.pieces[sample.wanted], picture, weave, parts)
+  var top = heading(sample.pieces[sample.wanted], picture, weave, parts)
+  if left_out > 0 {
+    top.add("\n{left_out.with_noun("ring")} left out for too few links")
+  }
+
   "{top}\n\nRing totals\n{totals(sample, weave)}\nAssembly\n{list}"
 }
 
@@ -340,4 +369,23 @@ test "shaped charts reach every outcome with empty cells" {
   for fault in [Fault.too_narrow, :unmet, :overfull, :too_tight, :no_rings] {
     expect samples.count(sample => has_fault(sample, fault)) >= 5
   }
+}
+
+// Says whether the piece would be refused for this fault if all its rings stayed.
+fn would_have_fault(sample: Sample, fault: Fault) -> Bool {
+  var untrimmed = copy sample
+  for edit tile in untrimmed.tiles {
+    for edit ring in tile.rings { ring.needs = 0 }
+  }
+
+  has_fault(untrimmed, fault)
+}
+
+test "shaped charts reach each way that leaving rings out can matter" {
+  samples = List.filled_by(600, seed => shaped_sample(u64(seed)))
+  cut = samples.filter(sample => outcome_of(sample) is :made(_, text) and text.contains("left out"))
+  expect cut.count(sample => outcome_of(sample) is :made(weave, _) and weave.links.size > 10) >= 20
+  expect cut.count(sample => would_have_fault(sample, :overfull)) >= 3
+  expect cut.count(sample => would_have_fault(sample, :too_tight)) >= 3
+  expect samples.count(sample => has_fault(sample, :no_rings) and not has_empty_cells(sample)) >= 5
 }

@@ -18,7 +18,7 @@ const here = 4
 const east = 5
 const south = 7
 
-pub data Ring { name: Text, size: Text, at: Text }
+pub data Ring { name: Text, size: Text, needs: Int, at: Text }  // `needs` is 0 if it isn't given.
 pub data Link { from: Text, way: Int, to: Text, at: Text }
 
 // `repeats` is the number that `count` stands for, at the size that the chart was written for.
@@ -92,7 +92,7 @@ pub fn Sample.with_tall_piece(self, scale: Int) -> Text {
 // `extents` has the width and height that each tile was meant to have.
 type Author { rng: random.Rng, sample: Sample, is_shaped: Bool, extents: List<(Int, Int)> = [] }
 
-// A shaped chart may have empty cells.
+// A shaped chart may have empty cells, and rings that need their links.
 pub fn random_sample(seed: u64, is_shaped: Bool = false) -> Sample {
   var rng = random.new(seed)
   is_sturdy = rng.below(5) == 0
@@ -160,7 +160,10 @@ fn Author.add_ring_tile(edit self, is_sturdy: Bool) {
   for name in names {
     if name != "a" and @one_in(6) { continue }
     size = if @one_in(2) { "small" } else { "large" }
-    tile.rings.push(Ring { name, size, at: @write("  ring ", "{name}: {size}") })
+    holds = if size == "small" { @sample.small_holds } else { @sample.large_holds }
+    needs = if @is_shaped { @rng.below(min(holds, 4) + 1) } else { 0 }
+    tile.rings.push(Ring { name, size, needs, at: @write("  ring ", "{name}: {size}") })
+    if needs > 0 { _ = @append(" needs {needs}") }
   }
 
   var links = List.filled_by(@rng.below(6), _ => {
