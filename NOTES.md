@@ -54,6 +54,7 @@ None.
   copies or wires go to the first in reading order.
 - Messages for overfull and too tight name only rings that stay.
 - The heading has a third line, with the number of rings left out, only if there are any.
+- `--map` changes only what comes after the totals, so it refuses the same pieces in the same words.
 - Totals leave out sizes that the piece doesn't use. Aspect ratios are shown rounded down to two
   places, but compared exactly.
 - A chart is UTF-8, and may have a byte-order mark, CR LF line ends, and other bytes in comments.

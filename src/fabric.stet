@@ -83,6 +83,16 @@ pub fn Fabric.is_empty_cell(self, cell: Size) -> Bool {
   @tile(cell).rings.is_empty()
 }
 
+// Returns the number of the cell's first ring, and the number after its last.
+pub fn Fabric.rings_in(self, cell: Size) -> (Size, Size) {
+  require cell < @grid.tiles.size
+  claim result.1 - result.0 == @tile(cell).rings.size
+  claim if not @is_empty_cell(cell) { result.1 <= @rings.size }
+  claim every ring, placed in @rings { (placed.cell == cell) == (result.0 <= ring < result.1) }
+
+  (@first_rings[cell], @first_rings[cell] + @tile(cell).rings.size)
+}
+
 // Returns what the chart says about a ring.
 pub fn Fabric.ring(self, ring: Size) -> read Ring {
   spec placed = @rings[ring]

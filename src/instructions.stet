@@ -126,6 +126,26 @@ pub fn Instructions.left_out_count(self) -> Size {
   @fabric.rings.size - @steps.size
 }
 
+// How many of a cell's rings stay.
+pub type Fill = whole | partial | left_out | empty
+
+pub fn Instructions.fill(self, cell: Size) -> Fill {
+  require cell < @fabric.grid.tiles.size
+  spec some_stay = any ring, placed in @fabric.rings { placed.cell == cell and @stays[ring] }
+  spec some_go = any ring, placed in @fabric.rings { placed.cell == cell and not @stays[ring] }
+  claim match result {
+    :whole => some_stay and not some_go
+    :partial => some_stay and some_go
+    :left_out => some_go and not some_stay
+    :empty => @fabric.is_empty_cell(cell)
+  }
+
+  if @fabric.is_empty_cell(cell) { return :empty }
+  (first, end) = @fabric.rings_in(cell)
+  stays = @stays[first..end]
+  if not stays.has(false) { :whole } else if stays.has(true) { :partial } else { :left_out }
+}
+
 pub spec fn Instructions.left_out_of_size(self, size: Size) -> Int {
   range_list(0, @stays.size).count(ring => not @stays[ring] and @fabric.size_of(ring) == size)
 }

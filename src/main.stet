@@ -1,4 +1,4 @@
-// maille CHART [--piece NAME] [--width N] [--height N]
+// maille CHART [--piece NAME] [--width N] [--height N] [--map]
 import cli
 import io
 import system
@@ -16,6 +16,7 @@ data Options {
   width: Repeats?,        // how many times to repeat what the piece marks *width
   height: Repeats?,       // how many times to repeat what the piece marks *height
   piece: Text?,           // which of the chart's pieces to make, if not the first
+  map: Bool,              // print a map of the piece's cells in place of the assembly list
 }
 
 Options is cli.Cli {
@@ -46,7 +47,8 @@ fn convert(lines: [Str], options: Options) {
   piece = choose_piece(chart, options.piece)
   choice = layout.Choice { width: options.width, height: options.height }
   made = instructions.work_out(chart, piece, choice)
-  io.with_stdout(add => report.write(made, add))
+  view: report.View = if options.map { :map } else { :assembly }
+  io.with_stdout(add => report.write(made, view, add))
 }
 
 fn refuse(found: [Mistake], file_name: Str, lines: [Str]) -> u8 {

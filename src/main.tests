@@ -620,17 +620,100 @@ test "the limit counts empty cells, and rings that would be left out" with scena
   })
 }
 
+const glove = """
+  ratio 2.5 holds 2
+  ratio 4.0 holds 4
+  size large wire 1.2 inner 6.0
+  size small wire 1.0 inner 3.0
+
+  tile unit
+    ring hub: large
+    ring right down: small needs 2
+    link right: hub east.hub
+    link down: hub south.hub
+  end
+
+  # The thumb hole lies against the seam.
+  tile thumb
+    row*2 .*2 unit
+  end
+
+  tile palm
+    row*2 unit
+  end
+
+  piece glove
+    row*height unit*3 unit*width
+    row thumb palm*width
+    row*2 unit*3 unit*width
+    join east west
+  end
+  """
+
+test "the map shows a thumb hole against the seam" with scenarios {
+  stdout = """
+    glove: 10 rows by 8 columns, joined east to west
+    216 rings and 280 links
+    12 rings left out for too few links
+
+    Ring totals
+    size   wire  inner  ratio  rings
+    large   1.2      6   5.00     76
+    small     1      3   3.00    140
+
+    Map
+     1 ########
+     2 ########
+     3 ########
+     4 ########
+     5 ########
+     6 ++######
+     7 ..#####+
+     8 ..#####+
+     9 ########
+    10 ++++++++
+
+    """
+  with_tool(() => {
+    expect run_command("- --width 5 --height 6 --map", input: glove) == CommandResult { stdout }
+  })
+}
+
+test "the map tells a cell whose rings are left out from an empty one" with scenarios {
+  stdout = """
+    chain: 1 row by 8 columns, flat
+    4 rings and 3 links
+    3 rings left out for too few links
+
+    Ring totals
+    size   wire  inner  ratio  rings
+    steel     1    3.5   3.50      4
+
+    Map
+    1 ####xx.x
+
+    """
+  with_tool(() => {
+    expect run_command("- --map", input: clasped_chain("clasp unit*2 clasp unit*2 . unit"))
+      == CommandResult { stdout }
+  })
+}
+
 // `chart` is the sample's lines as they're saved.
 fn compare_with_model(sample: Sample, chart: Str) {
   ran = run_command(sample.arguments(), input: chart)
+  mapped = run_command("{sample.arguments()} --map", input: chart)
   match model.outcome_of(sample) {
     :made(weave, stdout) => {
       expect ran == CommandResult { stdout }
       expect model.follow(ran.stdout) == weave
+      (top, _) = stdout.cut_text("Assembly\n")
+      expect mapped == CommandResult { stdout: "{top}Map\n{model.map_of(sample, weave)}" }
     }
     :refused(complaints) => {
       expect ran.exit_code == 1 and ran.stdout == ""
       expect model.complaints_in(ran.stderr) == complaints
+      expect mapped == ran
     }
   }
 }

@@ -270,6 +270,34 @@ fn totals(sample: Sample, weave: Weave) -> Text {
   table
 }
 
+// What `--map` prints after `Map`, for a piece that's made with this weave.
+pub fn map_of(sample: Sample, weave: Weave) -> Text {
+  picture = picture_of(sample)
+  var map = ""
+  for row, line in picture {
+    map.add("{"{row + 1}".pad_start("{picture.size}".size)} ")
+    for column, tile in line {
+      rings = sample.tiles[tile].rings
+      kept = rings.count(ring => weave.sizes.has("{cell_name(row, column)}.{ring.name}"))
+      map.add(
+        if rings.is_empty() {
+          "."
+        } else if kept == 0 {
+          "x"
+        } else if kept < rings.size {
+          "+"
+        } else {
+          "#"
+        }
+      )
+    }
+
+    map.add("\n")
+  }
+
+  map
+}
+
 // Follows printed instructions as a maker would, and returns what they make.
 pub fn follow(printed: Str) -> Weave {
   (top, some(list)) = printed.cut_text("Assembly\n") else panic("there's no list")

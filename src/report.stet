@@ -2,15 +2,20 @@
 import unicode
 import ./assembly
 import ./chart { Seams }
-import ./instructions { Instructions }
+import ./instructions { Fill, Instructions }
+
+// What comes after the totals.
+pub type View = assembly | map
 
 // Passes the text to `add` a part at a time, since a large piece has millions of lines.
-pub fn write<E>(made: Instructions, add: fn([u8]) fails E) {
+pub fn write<E>(made: Instructions, view: View, add: fn([u8]) fails E) {
   add(heading(made))
   add("\nRing totals\n")
   add(totals_table(made))
-  add("\nAssembly\n")
-  write_steps(made, add)
+  match view {
+    :assembly => write_steps(made, add)
+    :map => write_map(made, add)
+  }
 }
 
 fn heading(made: Instructions) -> Text {
@@ -57,6 +62,7 @@ fn totals_table(made: Instructions) -> Text {
 }
 
 fn write_steps<E>(made: Instructions, add: fn([u8]) fails E) {
+  add("\nAssembly\n")
   fabric = made.fabric
   number_width = "{made.steps.size}".size
   for at, step in made.steps {
@@ -72,4 +78,22 @@ fn write_steps<E>(made: Instructions, add: fn([u8]) fails E) {
     number = "{at + 1}".pad_start(number_width)
     add("{number}. {fabric.label(step.ring)} ({size.name.text}) {action}\n")
   }
+}
+
+fn write_map<E>(made: Instructions, add: fn([u8]) fails E) {
+  add("\nMap\n")
+  grid = made.fabric.grid
+  number_width = "{grid.height}".size
+  for row in 0..grid.height {
+    var marks = ""
+    for column in 0..grid.width { marks.add(mark(made.fill(row * grid.width + column))) }
+    add("{"{row + 1}".pad_start(number_width)} {marks}\n")
+  }
+}
+
+table mark(fill: Fill) -> Str {
+  :whole    => "#"
+  :partial  => "+"
+  :left_out => "x"
+  :empty    => "."
 }
