@@ -1,4 +1,5 @@
 # Japanese 4-in-1 as a checkerboard: large rings lie flat, and small ones stand between them.
+# A small ring needs both of its large ones, so none is left hanging at an edge.
 ratio 2.5 holds 2
 ratio 4.0 holds 4
 
@@ -8,14 +9,14 @@ size small wire 1.0 inner 3.0
 
 tile dark
   ring hub: black
-  ring right down: small
+  ring right down: small needs 2
   link right: hub east.hub
   link down: hub south.hub
 end
 
 tile light
   ring hub: brass
-  ring right down: small
+  ring right down: small needs 2
   link right: hub east.hub
   link down: hub south.hub
 end

@@ -184,8 +184,14 @@ test "the examples have the rings and links that a count by hand gives" with sce
   with_tool(() => {
     expect counts(bracelet, "--width 10") == "44 rings and 84 links"
     expect counts(bracelet, "--piece bangle --width 10") == "40 rings and 80 links"
-    expect counts(japanese, "--width 2 --height 2") == "48 rings and 56 links"
-    expect counts(japanese, "--piece cuff") == "432 rings and 552 links"
+    expect counts(japanese, "--width 2 --height 2") == "40 rings and 48 links"
+    expect counts(japanese, "--width 5 --height 5") == "280 rings and 360 links"
+    expect counts(japanese, "--piece cuff") == "408 rings and 528 links"
+
+    ragged = japanese.replace(" needs 2", "")
+    expect counts(ragged, "--width 2 --height 2") == "48 rings and 56 links"
+    expect counts(ragged, "--width 5 --height 5") == "300 rings and 380 links"
+    expect counts(ragged, "--piece cuff") == "432 rings and 552 links"
   })
 }
 
@@ -411,22 +417,7 @@ test "a piece of empty cells alone is refused" with scenarios {
   })
 }
 
-const earring = """
-  ratio 2.9 holds 4
-  size steel wire 1.2 inner 4.8
-
-  tile pair
-    ring a: steel
-    ring b: steel needs 2
-    link b: a east.a south.a southeast.a
-  end
-
-  piece earring
-    row pair*5
-    row . pair*3 .
-    row .*2 pair .*2
-  end
-  """
+const earring: [u8] = embed "../examples/earring.maille"
 
 test "rings with too few links are left out of the list, the totals and the counts" with scenarios {
   stdout = """
