@@ -183,8 +183,10 @@ pub fn Fabric.landing(self, cell: Size, link: Link) -> Landing {
   }
 
   next = @grid.neighbor(cell, link.direction) else return :border
-  if @is_empty_cell(next) { return :border }
-  position = @tile(next).find_ring(link.to) else return :unmet(next)
+  position = @tile(next).find_ring(link.to) else {
+    return if @is_empty_cell(next) { :border } else { :unmet(next) }
+  }
+
   :joins(@first_rings[cell] + link.from, @first_rings[next] + position)
 }
 

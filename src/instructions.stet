@@ -89,7 +89,7 @@ pub fn work_out(chart: Chart, piece: Piece, choice: layout.Choice) -> Instructio
   tube.check_girth(fabric) catch e { fail Refusal { mistakes: [e] } }
   var links = fabric.link_up()
   stays = trim.rings_that_stay(fabric, links)
-  links.keep_among(stays)
+  if stays.has(false) { links.keep_among(stays) }
   prove every ring, others in links.partners {
     if stays[ring] { others.size == fabric.links_among(ring, stays) }
   } by {
