@@ -100,7 +100,8 @@ fn choose_order(links: Links, stays: [Bool]) -> List<Size> {
   var order = List<Size>(), is_added = List.filled(links.partners.size, false)
   var within_reach = Heap<Size>()
   for start in 0..links.partners.size {
-    invariant every ring in 0..start { is_added[ring] == stays[ring] }
+    invariant every ring in 0..start { is_added[ring] or not stays[ring] }
+    invariant every each in order { stays[each] }
     invariant within_reach.items().is_empty() and is_finished(links, order)
     invariant every at, each in order {
       touches(links, order[..at], each) or is_finished(links, order[..at])
@@ -110,6 +111,9 @@ fn choose_order(links: Links, stays: [Bool]) -> List<Size> {
     var ring: Size = start
     loop {
       invariant is_added[start] or ring == start
+      invariant stays[ring] and every each in order { stays[each] }
+      invariant every each in within_reach.items() { stays[each] }
+      invariant every each in 0..start { is_added[each] or not stays[each] }
       invariant order.size == is_added.count(added => added)
       invariant every each, added in is_added { order.count_of(each) == Int(added) }
       invariant every at, each in order {
@@ -130,6 +134,7 @@ fn choose_order(links: Links, stays: [Bool]) -> List<Size> {
         spec before = within_reach.items()
         for done, other in links.partners[ring] {
           invariant every each in within_reach.items() { touches(links, order, each) }
+          invariant every each in within_reach.items() { stays[each] }
           invariant every each in before { within_reach.items().has(each) }
           invariant every each in links.partners[ring][..done] {
             is_added[each] or within_reach.items().has(each)

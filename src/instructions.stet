@@ -90,16 +90,16 @@ pub fn work_out(chart: Chart, piece: Piece, choice: layout.Choice) -> Instructio
   var links = fabric.link_up()
   stays = trim.rings_that_stay(fabric, links)
   if stays.has(false) { links.keep_among(stays) }
-  prove every ring, others in links.partners {
-    if stays[ring] { others.size == fabric.links_among(ring, stays) }
-  } by {
-    counts_links(fabric, links, ring, stays)
-  }
+  proof has_links_that_stay(fabric, links, stays)
 
   // The sort is stable, so a ring that's both overfull and too tight is reported in that order.
   found = fabric.unmet_links()
     + overfill.overfull_rings(fabric, links)
     + clearance.tight_rings(fabric, links)
+  prove found.is_empty()
+    == (fabric.joins_up()
+      and overfill.has_room(fabric, stays)
+      and clearance.lets_wires_through(fabric, stays))
   if not found.is_empty() {
     fail Refusal { mistakes: found.sorted_by(it => (it.at.line, it.at.start)) }
   }

@@ -1,6 +1,8 @@
 // Finds the rings that stay, once those with too few links have been left out.
-import ./fabric { Fabric }
+import ./fabric { Fabric, counts_links }
 import ./links { Links }
+
+part proofs/trim
 
 // Here and below, a set of rings is a list that says of each ring whether it's in the set.
 pub spec fn meets_needs(fabric: Fabric, rings: [Bool]) -> Bool {
@@ -34,14 +36,48 @@ pub fn rings_that_stay(fabric: Fabric, links: Links) -> List<Bool> {
   // `spare` is how many more links each ring has than it needs. Those with too few wait in `short`.
   var stays = List.filled(fabric.rings.size, true), spare = List<Int>(), short = List<Size>()
   for ring, others in links.partners {
+    invariant spare.size == ring
+    invariant every each, count in spare {
+      count == fabric.links_among(each, stays) - needed(fabric, each)
+        and short.count_of(each) == Int(count < 0)
+    }
+
+    invariant every each in short { each < ring }
+
+    proof counts_links(fabric, links, ring, stays)
     spare.push(others.size - needed(fabric, ring))
     if spare[ring] < 0 { short.push(ring) }
   }
 
   loop {
+    invariant stays.size == fabric.rings.size and spare.size == stays.size
+    invariant every each, count in spare {
+      count == fabric.links_among(each, stays) - needed(fabric, each)
+    }
+
+    invariant every each in short { each < stays.size }
+    invariant every each, count in spare { short.count_of(each) == Int(stays[each] and count < 0) }
+    invariant every each, count in spare { stays[each] or count < 0 }
+    invariant keeps_all_it_can(fabric, stays)
+
     ring = short.pop() else break
+    prove stays[ring] and spare[ring] < 0
+    proof leaves_out(fabric, stays, ring)
     stays[ring] = false
-    for other in links.partners[ring] {
+    spec before = spare
+    for done, other in links.partners[ring] {
+      invariant spare.size == stays.size
+      invariant every each, count in spare {
+        count == before[each] - links.partners[ring][..done].count_of(each)
+      }
+
+      invariant every each in short { each < stays.size }
+      invariant every each, count in spare {
+        short.count_of(each) == Int(stays[each] and count < 0)
+      }
+
+      invariant every each, count in spare { stays[each] or count < 0 }
+
       spare[other] -= 1
       if spare[other] == -1 { short.push(other) }
     }

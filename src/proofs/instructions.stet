@@ -5,16 +5,22 @@ proof fn counts_each_ring(made: Instructions, size: Size) {
     == made.fabric.rings_of_size(size) - made.left_out_of_size(size)
 
   numbers = range_list(0, made.fabric.rings.size)
+  kept = numbers.filter(ring => made.stays.get(ring) == true)
   added = made.steps.map(step => Int(step.ring))
   prove every ring in numbers { numbers.count_of(ring) == 1 }
+  prove every ring in numbers { kept.count_of(ring) == Int(made.stays[ring]) }
   prove every ring in 0..made.fabric.rings.size {
     added.count_of(ring) == made.steps.map(step => step.ring).count_of(ring)
   }
 
   prove every ring in added { 0 <= ring < numbers.size and numbers[ring] == ring }
-  prove is_permutation(added, numbers)
+  prove every ring in added { added.count_of(ring) == kept.count_of(ring) }
+  prove every ring in kept { added.count_of(ring) == kept.count_of(ring) }
+  prove is_permutation(added, kept)
   prove added.count(ring => made.fabric.size_of(ring) == size)
-    == numbers.count(ring => made.fabric.size_of(ring) == size)
+    == kept.count(ring => made.fabric.size_of(ring) == size)
+  prove kept.count(ring => made.fabric.size_of(ring) == size)
+    == numbers.count(ring => made.fabric.size_of(ring) == size) - made.left_out_of_size(size)
   counts_sizes(made.fabric, size, made.fabric.grid.tiles.size)
 }
 
@@ -31,4 +37,24 @@ proof fn counts_all_rings(fabric: Fabric, piece: Piece, choice: layout.Choice) {
     == cells.sum(tile => shapes.rings_of(tile, tiles))
   prove fabric.rings.size + fabric.empty_cell_count()
     == range_list(0, cells.size).sum(cell => shapes.rings_of(cells.get(cell), tiles))
+}
+
+// Judging the fit by `links` is judging it on the rings that stay.
+proof fn has_links_that_stay(fabric: Fabric, links: Links, stays: [Bool]) {
+  require links.partners.size == fabric.rings.size, stays.size == fabric.rings.size
+  require every a: Size, b: Size { links.joins(a, b) == fabric.is_linked_among(a, b, stays) }
+  claim assembly.is_trimmed(links, stays)
+  claim every ring, others in links.partners {
+    others.size == if stays[ring] { fabric.links_among(ring, stays) } else { 0 }
+  } by {
+    if stays[ring] {
+      counts_links(fabric, links, ring, stays)
+    } else if others.size > 0 {
+      prove links.joins(ring, others[0])
+    }
+  }
+
+  prove every ring, others in links.partners {
+    every other in others { links.joins(ring, other) and stays[other] }
+  }
 }
