@@ -100,8 +100,6 @@ fn choose_order(links: Links, stays: [Bool]) -> List<Size> {
   var order = List<Size>(), is_added = List.filled(links.partners.size, false)
   var within_reach = Heap<Size>()
   for start in 0..links.partners.size {
-    invariant every ring in 0..start { is_added[ring] or not stays[ring] }
-    invariant every each in order { stays[each] }
     invariant within_reach.items().is_empty() and is_finished(links, order)
     invariant every at, each in order {
       touches(links, order[..at], each) or is_finished(links, order[..at])
@@ -134,7 +132,6 @@ fn choose_order(links: Links, stays: [Bool]) -> List<Size> {
         spec before = within_reach.items()
         for done, other in links.partners[ring] {
           invariant every each in within_reach.items() { touches(links, order, each) }
-          invariant every each in within_reach.items() { stays[each] }
           invariant every each in before { within_reach.items().has(each) }
           invariant every each in links.partners[ring][..done] {
             is_added[each] or within_reach.items().has(each)

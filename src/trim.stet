@@ -55,6 +55,7 @@ pub fn rings_that_stay(fabric: Fabric, links: Links) -> List<Bool> {
       count == fabric.links_among(each, stays) - needed(fabric, each)
     }
 
+    // A ring is waiting just if it's short and still there, and one that has gone can't wait again.
     invariant every each in short { each < stays.size }
     invariant every each, count in spare { short.count_of(each) == Int(stays[each] and count < 0) }
     invariant every each, count in spare { stays[each] or count < 0 }
@@ -66,17 +67,9 @@ pub fn rings_that_stay(fabric: Fabric, links: Links) -> List<Bool> {
     stays[ring] = false
     spec before = spare
     for done, other in links.partners[ring] {
-      invariant spare.size == stays.size
       invariant every each, count in spare {
         count == before[each] - links.partners[ring][..done].count_of(each)
       }
-
-      invariant every each in short { each < stays.size }
-      invariant every each, count in spare {
-        short.count_of(each) == Int(stays[each] and count < 0)
-      }
-
-      invariant every each, count in spare { stays[each] or count < 0 }
 
       spare[other] -= 1
       if spare[other] == -1 { short.push(other) }

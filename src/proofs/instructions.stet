@@ -31,12 +31,9 @@ proof fn counts_all_rings(fabric: Fabric, piece: Piece, choice: layout.Choice) {
 
   cells = fabric.grid.tiles
   tiles = fabric.chart.tiles
-  prove cells[..cells.size] == cells
   prove fabric.rings.size == cells.sum(tile => Int(tiles[tile].rings.size))
   prove fabric.rings.size + fabric.empty_cell_count()
     == cells.sum(tile => shapes.rings_of(tile, tiles))
-  prove fabric.rings.size + fabric.empty_cell_count()
-    == range_list(0, cells.size).sum(cell => shapes.rings_of(cells.get(cell), tiles))
 }
 
 // Judging the fit by `links` is judging it on the rings that stay.
@@ -47,14 +44,6 @@ proof fn has_links_that_stay(fabric: Fabric, links: Links, stays: [Bool]) {
   claim every ring, others in links.partners {
     others.size == if stays[ring] { fabric.links_among(ring, stays) } else { 0 }
   } by {
-    if stays[ring] {
-      counts_links(fabric, links, ring, stays)
-    } else if others.size > 0 {
-      prove links.joins(ring, others[0])
-    }
-  }
-
-  prove every ring, others in links.partners {
-    every other in others { links.joins(ring, other) and stays[other] }
+    if stays[ring] { counts_links(fabric, links, ring, stays) }
   }
 }

@@ -18,8 +18,6 @@ proof fn leaves_out(fabric: Fabric, stays: [Bool], ring: Size) {
 
   prove every rings: List<Bool> {
     if meets_needs(fabric, rings) { is_within(rings, rest) }
-  } by {
-    has_no_more_links(fabric, rings, stays, ring)
   }
 }
 
@@ -33,9 +31,4 @@ proof fn loses_link(fabric: Fabric, stays: [Bool], ring: Size, other: Size, limi
       - Int(ring < limit and fabric.is_linked(other, ring))
 
   if limit > 0 { loses_link(fabric, stays, ring, other, limit - 1) }
-}
-
-proof fn has_no_more_links(fabric: Fabric, few: [Bool], many: [Bool], ring: Size) {
-  require is_within(few, many)
-  claim fabric.links_among(ring, few) <= fabric.links_among(ring, many)
 }
