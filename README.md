@@ -24,7 +24,8 @@ Build it with `stet build`, which writes tmp/main. Copy that to your PATH as `ma
     8. r2c2.b (steel) through r2c2.a
 
 `r2c1.a` is ring `a` of the tile in row 2, column 1. The chart's first piece is made, unless
-`--piece NAME` picks another. `-` reads the chart from standard input.
+`--piece NAME` picks another. `-` reads the chart from standard input. `--map` shows the piece's
+[shape](#shaped-pieces) in place of the list.
 
 Mistakes go to standard error, and point into the chart:
 
@@ -45,9 +46,10 @@ Mistakes go to standard error, and point into the chart:
 The exit code is 1 if the piece can't be made as asked, 2 for a wrong command line or an unreadable
 file, and 3 if the output couldn't be written, or 141 if its reader left, as `head` does.
 
-A piece may have up to 5,000,000 rings, and a larger one is refused at once. The piece is held in
-memory, and that many rings of European 4-in-1 take about 800 MB and 3 seconds. A weave with more
-links takes more. If memory runs out, the exit code is 102, unless the system kills the program first.
+A piece may have up to 5,000,000 rings, and a larger one is refused at once. That counts the rings
+before any is left out, and each empty cell as one. The piece is held in memory, and that many rings
+of European 4-in-1 take about 800 MB and 3 to 4 seconds. A weave with more links takes more. If memory
+runs out, the exit code is 102, unless the system kills the program first.
 
 ## Charts
 
@@ -78,15 +80,16 @@ the line that uses it.
 | `tile NAME` … `end` | top | A block of weave. It has either rings and links, or rows of other tiles. |
 | `piece NAME` … `end` | top | Something to make, from rows of tiles. |
 | `ring a b: steel` | tile | Rings of one size. |
+| `ring a b: steel needs 2` | tile | The same, but a copy is left out unless it's linked with at least 2 rings that stay. |
 | `link a b: c east.d` | tile | Each ring before the colon goes through each one after it. |
-| `row*2 edge pair*10 edge` | tile, piece | Tiles from west to east. Rows go from north to south. `*N` repeats a tile or the row. |
+| `row*2 edge pair*10 edge` | tile, piece | Tiles from west to east. Rows go from north to south. `*N` repeats a tile or the row. `.` in place of a tile is an empty cell. |
 | `join east west`, `join north south` | piece | Joins two edges, to make a tube. Both close the tube into a loop. |
 
 **Neighbors.** A tile of rings fills one cell of the piece. `east.d` is the ring named `d` in the
 next cell to the east, whichever tile is there, and it's a mistake if that has no `d`. The directions
 are `north`, `northeast`, `east`, `southeast`, `south`, `southwest`, `west` and `northwest`. A link
-that would cross the piece's outer border is left off. A link that's stated twice, or from both of
-its ends, is one link.
+that would cross the piece's outer border, or that points into an empty cell, is left off. A link
+that's stated twice, or from both of its ends, is one link.
 
 **Fit.** A ring is *overfull* if it's linked with more rings than the table allows. It's *too tight*
 if the two thickest wires among those rings, or the only one, come to more than its inner diameter.
@@ -103,49 +106,107 @@ and `--height`. So hems and clasps can stay as they are while the middle grows, 
 
 **Before you publish a chart,** try a sample with at least three repeats each way. Links and fit are
 checked only at the size that's asked for. A misspelled `south.aa` passes in a piece that's one row
-high, and a ring may only be overfull or too tight once it has all its neighbors.
+high, or that has only empty cells south of that tile, and a ring may only be overfull or too tight
+once it has all its neighbors.
 
 A chart says which rings are linked, and not how they lie. Folds, leans and handedness, as in
 Byzantine, are left to the author's own notes.
 
+## Shaped pieces
+
+`.` is one cell with no rings, in a piece or a nested tile. It repeats as a tile does, and rows still
+have to be equally wide. `needs` cleans up the edges. This is from
+[examples/earring.maille](examples/earring.maille):
+
+    tile pair
+      ring a: steel
+      ring b: steel needs 2
+      link b: a east.a south.a southeast.a
+    end
+
+    piece earring
+      row pair*5
+      row . pair*3 .
+      row .*2 pair .*2
+    end
+
+The last `b` of each row would hang by one link, so it's left out:
+
+    $ maille examples/earring.maille --map
+    earring: 3 rows by 5 columns, flat
+    15 rings and 20 links
+    3 rings left out for too few links
+
+    Ring totals
+    size   wire  inner  ratio  rings
+    steel   1.2    4.8   4.00     15
+
+    Map
+    1 ####+
+    2 .##+.
+    3 ..+..
+
+A cell is `#` if all its rings stay, `+` if only some do, `x` if none does, and `.` if it's empty.
+
+A ring that's left out takes its links with it. That may leave its neighbors short, and they go too,
+until none is short. A ring without `needs` always stays. The list, the totals and the counts cover
+the rings that stay, and each keeps its label. A piece with no ring left is refused, and so is a chart
+in which a ring needs more links than the table lets its size hold.
+
+Unmet links and a tube's girth are judged before any ring is left out, so a misspelling is never
+trimmed away. Overfull and too tight are judged on the rings that stay.
+
 ## What's proved and what's tested
 
-The proofs start from the chart as the parser read it, and end at the list and the totals, before
-they're written as text. They cover any run that finishes.
+The proofs start from the chart as the parser read it, and end at the list, the totals and the map,
+before they're written as text. They cover any run that finishes.
 
 Proved, for any piece that gets instructions:
 - It's laid out from the given chart, at the given size and with its seams. Each cell has the tile
   that the rows, repeats and nested tiles put there, as [src/shapes.stet](src/shapes.stet) defines.
-- It has at most 5,000,000 rings.
-- Every link meets a ring of the name that it asks for, in the cell that it points to. It's only
-  left off where it crosses an edge that isn't joined.
-- No ring has more links, from any tile, than the table gives for the highest ratio that it reaches.
-- Of the rings linked with a ring, no one wire, and no two together, are more than its inner diameter.
-- The list adds each ring of each cell once, and only sends a ring through rings that are already
-  there.
-- It makes each of the chart's links once, and no other.
-- A ring is only left loose when all the rings before it have all their links.
-- Each size's total is the number of such rings in the list, and also in the piece's cells.
+- It has at most 5,000,000 rings before any is left out, counting each empty cell as one.
+- Every link meets a ring of the name that it asks for, in the cell that it points to, unless it
+  crosses an edge that isn't joined or points into an empty cell. That includes the links of rings
+  that are left out.
+- Each ring that stays is linked with at least as many rings that stay as it needs. No ring is left
+  out that could have stayed: any set of rings in which each has its needs met is among those that do.
+- Among the rings that stay, none has more links, from any tile, than the table gives for the highest
+  ratio that it reaches. Of those linked with a ring, no one wire, and no two together, are more than
+  its inner diameter.
+- The list adds each ring that stays once, and no other, and only sends a ring through rings that are
+  already there.
+- It makes each of the chart's links between two rings that stay once, and no other.
+- A ring is only left loose when all the rings before it have all those links.
+- Each size's total is the number of such rings in the list, and also the number in the piece's cells
+  less those that are left out.
+- The number left out is that of the rings that don't stay, and the map's verdict on a cell says
+  rightly whether it's empty, or whether all, some or none of its rings stay.
 
 Proved about refusals:
 - A piece is refused, with at least one mistake, exactly when one of these is so:
   - it, or any tile of the chart, isn't a rectangle or has over 2^48 cells
   - its width or height is missing, or is given and not used
-  - its cells would have over 5,000,000 rings in all, and then they're never laid out
-  - a link is unmet, or a ring is overfull or too tight
-  - a tube is so narrow that a ring would go through itself, or through another twice
+  - its cells would have over 5,000,000 rings in all, counted as above, and then they're never laid out
+  - a link is unmet, or a tube is so narrow that a ring would go through itself, or through another
+    twice
+  - among the rings that stay, one is overfull or too tight
+  - no ring stays
 - A fit table is refused exactly when it has a ratio twice, holds fewer rings at a higher ratio, or
   starts above one of the sizes.
+- With a good table, a chart is refused for its `needs` exactly when a ring of some tile needs more
+  than its size holds.
 
 Only tested, by examples and by comparing the command's output for random charts with a slow model:
 - reading the chart and the command line, including which piece is picked, which size or tile a name
-  stands for, and which way each direction points
-- the printed text: the rings' labels, the list, the table of totals, and the heading's counts of
-  links and separate parts
+  stands for, that only `.` makes a cell with no rings, and which way each direction points
+- the printed text: the rings' labels, the list, the table of totals, the map's characters and their
+  places, and the heading's counts of links and separate parts
+- that `--map` refuses just what's refused without it
 - that the list takes the rings in reading order wherever it can
 - which mistakes are reported, in what order, the rings that they name and the places that they
   point at
-- that the program doesn't crash or hang
+- that the program doesn't crash or hang, and stays quick when the longest strip unravels
 
-The wording of the messages, and mistakes in the notation, are tested by examples alone. That the
-parser gives a tile no name twice, and no link from a ring to itself, is checked again on every run.
+The wording of the messages, mistakes in the notation, and the message for needing too much, are tested
+by examples alone. That the parser gives a tile no name twice, and no link from a ring to itself, is
+checked again on every run.
