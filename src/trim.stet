@@ -27,7 +27,7 @@ pub spec fn keeps_all_it_can(fabric: Fabric, stays: [Bool]) -> Bool {
 }
 
 // Each ring is left out at most once, and only its own partners are looked at then. So the time
-// doesn't depend on how far the piece unravels.
+// is in proportion to the rings and links, however far the piece unravels.
 pub fn rings_that_stay(fabric: Fabric, links: Links) -> List<Bool> {
   proved require links.partners.size == fabric.rings.size
   proved require every a: Size, b: Size { links.joins(a, b) == fabric.is_linked(a, b) }
