@@ -9,11 +9,15 @@ None.
    seam is no border. That's judged before any ring is left out.
 2. I'm never told to put more rings through a ring than my table allows, counting those that stay,
    from neighboring tiles too. A ring that's exactly full is fine.
-3. The list adds each ring that stays once, and no other.
+3. The list adds each ring that stays once, and no other. With `--rows`, those are the rings of those
+   rows.
 4. The list makes each of the chart's links between two rings that stay once, makes no other, and
-   only sends a ring through rings that are already there.
-5. The totals are the rings that the list uses, so I buy the right number of each size.
-6. A chart with a mistake gives no instructions, and the message points at the place in the chart.
+   only sends a ring through rings that are already there. With `--rows`, the rows above are there
+   and the rows below aren't, so a link is made with the lower of its two rows, even across a seam.
+5. The totals are the rings that the list adds, with or without `--rows`, so I buy or count out the
+   right number of each size.
+6. A chart with a mistake gives no instructions, whichever rows are asked for, and the message points
+   at the place in the chart.
 7. I'm never told to link a ring whose two thickest wires, or only wire, are more than its inner
    diameter. The wires are those of the rings that stay and are linked with it, from any tile and
    across seams. Exactly equal is fine.
@@ -29,7 +33,9 @@ None.
   mistake.
 - A piece in separate parts is accepted, and the output says how many there are.
 - The list always adds the first ring, in reading order, that goes through the work so far. Within a
-  cell, that's the order of the tile's `ring` lines.
+  cell, that's the order of the tile's `ring` lines. With `--rows`, it picks among the rings of those
+  rows, and the work so far includes all the rows above. If none goes through it, the first one left
+  starts a separate part, even if a lower row will join it on.
 - A tube that's one or two cells around is refused if a ring would go through itself, or two
   different links would land on the same two rings, even if those rings would be left out.
 - The fit table's rows may be in any order. It's refused if it has a ratio twice, or if a higher
@@ -54,6 +60,13 @@ None.
   copies or wires go to the first in reading order.
 - Messages for overfull and too tight name only rings that stay.
 - The heading has a third line, with the number of rings left out, only if there are any.
+- With `--rows`, the heading ends with a line for those rows. Its row numbers have no commas, as in
+  labels. The rest of the heading, and which rings are left out, are for the whole piece.
+- Step numbers go on from the rings that stay in the rows above. Only step 1 says a bare `to start`,
+  so rows with no rings above them have it too. Numbers are right-aligned to the widest shown.
+- A range is `N` or `N-M`, in ASCII digits with no sign or space. One that's malformed, includes 0 or
+  runs backward is refused before the chart is read. One that goes past the last row, however far, is
+  refused only if the piece has no mistake. Both exit with 2. Rows with no rings are no mistake.
 - `--map` changes only what comes after the totals, so it refuses the same pieces in the same words.
 - Totals leave out sizes that the piece doesn't use. Aspect ratios are shown rounded down to two
   places, but compared exactly.
