@@ -20,8 +20,25 @@ pub spec fn is_finished(links: Links, rings: [Size]) -> Bool {
   }
 }
 
-spec fn touches(links: Links, rings: [Size], ring: Size) -> Bool {
-  any other in rings { links.joins(ring, other) }
+// Here and below, `is_there` marks the rings that were woven earlier, and `is_wanted` those to add.
+pub spec fn are_apart(links: Links, is_there: [Bool], is_wanted: [Bool]) -> Bool {
+  is_there.size == links.partners.size
+    and is_wanted.size == links.partners.size
+    and every ring, there in is_there { not (there and is_wanted[ring]) }
+}
+
+// Says whether a ring goes through the work so far, which is what was there and what's been added.
+pub spec fn touches(links: Links, is_there: [Bool], added: [Size], ring: Size) -> Bool {
+  any other: Size {
+    links.joins(other, ring) and (is_there.get(other) == true or added.has(other))
+  }
+}
+
+// Says whether none of the rings that are still to be added goes through the work so far.
+pub spec fn is_stuck(links: Links, is_there: [Bool], is_wanted: [Bool], added: [Size]) -> Bool {
+  every ring, wanted in is_wanted {
+    if wanted and touches(links, is_there, added, ring) { added.has(ring) }
+  }
 }
 
 // Says whether `stays` covers every ring, and those that are left out have no links.
@@ -52,17 +69,55 @@ pub fn plan(links: Links, stays: [Bool]) -> List<Step> {
     if step.through.is_empty() { is_finished(links, result.map(each => each.ring)[..at]) }
   }
 
-  order = choose_order(links, stays)
-  var steps = List<Step>(), is_added = List.filled(links.partners.size, false)
+  plan_after(links, List.filled(stays.size, false), stays)
+}
+
+// Adds some rings to earlier work. A link to any other ring is left for when that one is added.
+pub fn plan_after(links: Links, is_there: [Bool], is_wanted: [Bool]) -> List<Step> {
+  proved require are_apart(links, is_there, is_wanted)
+
+  // Each ring that's wanted is added once, and no other.
+  claim result.size == is_wanted.count(wanted => wanted)
+  claim every step in result { step.ring < links.partners.size }
+  claim every ring, wanted in is_wanted {
+    result.map(step => step.ring).count_of(ring) == Int(wanted)
+  }
+
+  // Each link from a new ring to a new or earlier one is made once, and no other is made.
+  claim every a: Size, b: Size {
+    times_linked(result, a, b) == Int(
+      links.joins(a, b)
+        and ((is_wanted[a] and (is_wanted[b] or is_there[b])) or (is_there[a] and is_wanted[b]))
+    )
+  }
+
+  // A ring only goes through rings that are there already.
+  claim every at, step in result {
+    every other in step.through {
+      is_there.get(other) == true or result[..at].any(earlier => earlier.ring == other)
+    }
+  }
+
+  // A ring is only left loose when there's none to add that goes through the work so far.
+  claim every at, step in result {
+    if step.through.is_empty() {
+      is_stuck(links, is_there, is_wanted, result.map(each => each.ring)[..at])
+    }
+  }
+
+  order = choose_order(links, is_there, is_wanted)
+  var steps = List<Step>(), is_added = copy is_there
   for at, ring in order {
     invariant steps.map(step => step.ring) == order[..at]
-    invariant every each, added in is_added { added == order[..at].has(each) }
+    invariant every each, added in is_added { added == (is_there[each] or order[..at].has(each)) }
     invariant every a: Size, b: Size {
-      times_linked(steps, a, b) == Int(links.joins(a, b) and is_added[a] and is_added[b])
+      times_linked(steps, a, b) == Int(
+        links.joins(a, b) and is_added[a] and is_added[b] and not (is_there[a] and is_there[b])
+      )
     }
 
     invariant every done, step in steps {
-      every other in step.through { order[..done].has(other) }
+      every other in step.through { is_there.get(other) == true or order[..done].has(other) }
     }
 
     // A ring is in the order only once, so it hasn't been added yet.
@@ -86,66 +141,40 @@ fn already_there(links: Links, ring: Size, is_added: [Bool]) -> List<Size> {
   links.partners[ring].filter(other => is_added[other]).sorted()
 }
 
-// Always adds the first ring in reading order that goes through the work so far. So the work grows
-// row by row, and a ring is only left loose if it starts a separate part.
-fn choose_order(links: Links, stays: [Bool]) -> List<Size> {
-  proved require is_trimmed(links, stays)
-  claim result.size == stays.count(kept => kept)
+// Always adds the first wanted ring, in reading order, that goes through the work so far. So the
+// work grows row by row, and a ring is only left loose if it starts a separate part.
+fn choose_order(links: Links, is_there: [Bool], is_wanted: [Bool]) -> List<Size> {
+  proved require are_apart(links, is_there, is_wanted)
+  claim result.size == is_wanted.count(wanted => wanted)
   claim every ring in result { ring < links.partners.size }
-  claim every ring, kept in stays { result.count_of(ring) == Int(kept) }
+  claim every ring, wanted in is_wanted { result.count_of(ring) == Int(wanted) }
   claim every at, ring in result {
-    touches(links, result[..at], ring) or is_finished(links, result[..at])
+    touches(links, is_there, result[..at], ring)
+      or is_stuck(links, is_there, is_wanted, result[..at])
   }
 
-  var order = List<Size>(), is_added = List.filled(links.partners.size, false)
-  var within_reach = Heap<Size>()
+  var order = List<Size>(), is_waiting = copy is_wanted, within_reach = Heap<Size>()
+  for ring, there in is_there {
+    if there { reach_from(links, ring, is_waiting, edit within_reach) }
+  }
+
   for start in 0..links.partners.size {
-    invariant within_reach.items().is_empty() and is_finished(links, order)
-    invariant every at, each in order {
-      touches(links, order[..at], each) or is_finished(links, order[..at])
-    }
-
-    if not stays[start] { continue }
-    var ring: Size = start
-    loop {
-      invariant is_added[start] or ring == start
-      invariant stays[ring] and every each in order { stays[each] }
-      invariant every each in within_reach.items() { stays[each] }
-      invariant every each in 0..start { is_added[each] or not stays[each] }
-      invariant order.size == is_added.count(added => added)
-      invariant every each, added in is_added { order.count_of(each) == Int(added) }
-      invariant every at, each in order {
-        touches(links, order[..at], each) or is_finished(links, order[..at])
-      }
-
-      invariant touches(links, order, ring) or is_finished(links, order)
-      invariant every each in within_reach.items() { touches(links, order, each) }
-      invariant every each in order {
-        every other in links.partners[each] {
-          other == ring or is_added[other] or within_reach.items().has(other)
-        }
-      }
-
-      if not is_added[ring] {
-        is_added[ring] = true
-        order.push(ring)
-        spec before = within_reach.items()
-        for done, other in links.partners[ring] {
-          invariant every each in within_reach.items() { touches(links, order, each) }
-          invariant every each in before { within_reach.items().has(each) }
-          invariant every each in links.partners[ring][..done] {
-            is_added[each] or within_reach.items().has(each)
-          }
-
-          if not is_added[other] { within_reach.push(other, (a, b) => a < b) }
-        }
-      }
-
-      ring = within_reach.pop((a, b) => a < b) else break
+    while is_waiting[start] {
+      ring = within_reach.pop((a, b) => a < b) else start
+      if not is_waiting[ring] { continue }
+      is_waiting[ring] = false
+      order.push(ring)
+      reach_from(links, ring, is_waiting, edit within_reach)
     }
   }
 
   order
+}
+
+fn reach_from(links: Links, ring: Size, is_waiting: [Bool], edit within_reach: Heap<Size>) {
+  for other in links.partners[ring] {
+    if is_waiting[other] { within_reach.push(other, (a, b) => a < b) }
+  }
 }
 
 // Counts the parts that aren't linked to each other.

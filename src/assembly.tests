@@ -29,6 +29,25 @@ test "a ring that's left out isn't added, and what it joined falls apart" {
   expect outline(plan(links, stays)) == "1[] 3[] 4[3]"
 }
 
+// Plans the rings from `first` up to `end`, when those before them are woven.
+fn plan_range(links: Links, first: Int, end: Int) -> List<Step> {
+  is_there = List.filled_by(links.partners.size, ring => ring < first)
+  is_wanted = List.filled_by(links.partners.size, ring => first <= ring < end)
+  plan_after(links, is_there, is_wanted)
+}
+
+test "rings that go through earlier work come before a loose one" {
+  links = linked(6, [(0, 5), (1, 4), (3, 4)])
+  expect outline(plan_range(links, 2, 6)) == "4[1] 3[4] 5[0] 2[]"
+}
+
+test "a ring doesn't wait for one that isn't wanted yet, which makes their link later" {
+  links = linked(4, [(0, 3), (1, 3), (1, 2)])
+  expect outline(plan_range(links, 0, 3)) == "0[] 1[] 2[1]"
+  expect outline(plan_range(links, 3, 4)) == "3[0, 1]"
+  expect plan_range(links, 2, 2).is_empty()
+}
+
 type Number = Int where 0 <= it < 8
 
 test "only the first ring of each part is loose" (pairs: List<(Number, Number)>) {
