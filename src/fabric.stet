@@ -115,6 +115,9 @@ pub spec fn Fabric.empty_cell_count(self) -> Int {
   @grid.tiles.count(tile => @chart.tiles[tile].rings.size == 0)
 }
 
+// The row in a ring's label.
+pub fn Fabric.row(self, ring: Size) -> Int { @grid.row(@rings[ring].cell) }
+
 // Names a ring for the maker, as in r2c5.a.
 pub fn Fabric.label(self, ring: Size) -> Text {
   "{@grid.label(@rings[ring].cell)}.{@ring(ring).name.text}"

@@ -46,5 +46,12 @@ pub proof fn has_one_way(grid: Grid, cell: Size, next: Size, one: Direction, oth
   claim if grid.neighbor(next, other) == cell { one.is_opposite(other) }
 }
 
+// Rows count from 1.
+pub fn Grid.row(self, cell: Size) -> Int {
+  claim (result - 1) * @width <= cell < result * @width
+
+  cell / @width + 1
+}
+
 // Names a cell by its row and column, which count from 1, as in r2c5.
-pub fn Grid.label(self, cell: Size) -> Text { "r{cell / @width + 1}c{cell % @width + 1}" }
+pub fn Grid.label(self, cell: Size) -> Text { "r{@row(cell)}c{cell % @width + 1}" }

@@ -171,7 +171,7 @@ pub fn Instructions.totals(self) -> List<Int> {
   tally(@steps.map(step => @fabric.ring(step.ring).size), @fabric.chart.sizes.size)
 }
 
-fn tally(used: [Size], size_count: Size) -> List<Int> {
+pub fn tally(used: [Size], size_count: Size) -> List<Int> {
   claim result.size == size_count and result.sum() == used.size
   claim every size, total in result { total == used.count_of(size) }
 

@@ -1,0 +1,87 @@
+// The instructions for just some of a piece's rows, for a maker who has woven those above them.
+import ./assembly { Step }
+import ./instructions { Instructions }
+
+// Rows count from 1, as in labels, and both ends are included.
+pub data Rows { first: Size, last: Size } where 1 <= first <= last
+
+pub data PastLastRow { height: Size }
+
+pub type Section {
+  pub readonly whole: Instructions,
+  pub readonly rows: Rows,
+  pub readonly rings_above: Size,
+  pub readonly steps: List<Step>,
+}
+  claim @rows.last <= @whole.fabric.grid.height
+
+  // The step numbers go on from the rings that stay in the rows above.
+  claim @rings_above
+    == range_list(0, @whole.stays.size).count(ring => stays_in(@whole, ring, 1, @rows.first - 1))
+
+  // The list adds each ring that stays in these rows once, and no other.
+  claim every step in @steps { step.ring < @whole.fabric.rings.size }
+  claim every ring in 0..@whole.fabric.rings.size {
+    @steps.map(step => step.ring).count_of(ring)
+      == Int(stays_in(@whole, ring, @rows.first, @rows.last))
+  }
+
+  // It makes each link whose lower ring is in these rows once, and no other.
+  claim every a: Size, b: Size {
+    assembly.times_linked(@steps, a, b) == Int(
+      @whole.fabric.is_linked_among(a, b, @whole.stays)
+        and @rows.first <= max(@whole.fabric.row(a), @whole.fabric.row(b)) <= @rows.last
+    )
+  }
+
+  // It only sends a ring through rings of the rows above, or ones that it has added already.
+  claim every at, step in @steps {
+    every other in step.through {
+      stays_in(@whole, other, 1, @rows.first - 1)
+        or @steps[..at].any(earlier => earlier.ring == other)
+    }
+  }
+
+spec fn stays_in(whole: Instructions, ring: Int, first_row: Int, last_row: Int) -> Bool {
+  whole.stays.get(ring) == true and first_row <= whole.fabric.row(ring) <= last_row
+}
+
+// These steps can't be picked out of the whole list, where a ring may wait for one in a lower row.
+pub fn Section.new(take whole: Instructions, rows: Rows) -> Section {
+  claim succeeds == (rows.last <= (old whole).fabric.grid.height)
+  claim if fails PastLastRow { height } { height == (old whole).fabric.grid.height }
+  claim if succeeds { identical(result.whole, old whole) and result.rows == rows }
+
+  height = whole.fabric.grid.height
+  if rows.last > height { fail PastLastRow { height } }
+
+  is_above = rings_in_rows(whole, 1, rows.first - 1)
+  is_wanted = rings_in_rows(whole, rows.first, rows.last)
+  steps = assembly.plan_after(whole.links, is_above, is_wanted)
+  Section { whole, rows, rings_above: is_above.count(above => above), steps }
+}
+
+// Says of each ring whether it stays and is in one of these rows.
+fn rings_in_rows(whole: Instructions, first_row: Size, last_row: Size) -> List<Bool> {
+  claim result.size == whole.stays.size
+  claim every ring, is_in in result { is_in == stays_in(whole, ring, first_row, last_row) }
+
+  List.filled_by(whole.stays.size, ring => {
+    whole.stays[ring] and first_row <= whole.fabric.row(ring) <= last_row
+  })
+}
+
+// Counts the rings of these rows, for each of the chart's sizes.
+pub fn Section.totals(self) -> List<Int> {
+  claim result.size == @whole.fabric.chart.sizes.size
+
+  // They're the rings that the list adds, and no ring of the list is missing from them.
+  claim every size, total in result {
+    total == @steps.count(step => @whole.fabric.size_of(step.ring) == size)
+  }
+
+  claim result.sum() == @steps.size
+
+  fabric = @whole.fabric
+  instructions.tally(@steps.map(step => fabric.ring(step.ring).size), fabric.chart.sizes.size)
+}
