@@ -1,4 +1,4 @@
-// maille CHART [--piece NAME] [--width N] [--height N] [--map]
+// maille CHART [--piece NAME] [--width N] [--height N] [--rows N-M] [--map]
 import cli
 import io
 import system
@@ -8,6 +8,7 @@ import ./layout
 import ./mistakes { Mistake, Span }
 import ./parse
 import ./report
+import ./section { PastLastRow, Rows, Section }
 import ./words
 
 // Checks a chart of a chainmaille weave, and prints its ring totals and assembly list.
@@ -16,11 +17,16 @@ data Options {
   width: Repeats?,        // how many times to repeat what the piece marks *width
   height: Repeats?,       // how many times to repeat what the piece marks *height
   piece: Text?,           // which of the chart's pieces to make, if not the first
+  rows: Rows?,            // which rows to print, such as 11-20 or 11, if not all
   map: Bool,              // print a map of the piece's cells in place of the assembly list
 }
 
 Options is cli.Cli {
-  chart as "CHART", width as "--width N", height as "--height N", piece as "--piece NAME"
+  chart as "CHART",
+  width as "--width N",
+  height as "--height N",
+  piece as "--piece NAME",
+  rows as "--rows N-M"
 }
 
 const refused: u8 = 1
@@ -48,7 +54,12 @@ fn convert(lines: [Str], options: Options) {
   choice = layout.Choice { width: options.width, height: options.height }
   made = instructions.work_out(chart, piece, choice)
   view: report.View = if options.map { :map } else { :assembly }
-  io.with_stdout(add => report.write(made, view, add))
+  if options.rows is some(rows) {
+    tonight = Section(made, rows)
+    io.with_stdout(add => report.write_section(tonight, view, add))
+  } else {
+    io.with_stdout(add => report.write(made, view, add))
+  }
 }
 
 fn refuse(found: [Mistake], file_name: Str, lines: [Str]) -> u8 {
@@ -75,6 +86,10 @@ fn main() -> u8 {
       Mistake(mistake) => refuse([mistake], file_name, lines)
       Refusal(refusal) => refuse(refusal.mistakes, file_name, lines)
       UnknownPiece(unknown) => give_up(bad_command, unknown.message)
+      PastLastRow(past) => give_up(
+        bad_command,
+        "--rows goes past the end of this piece, which has {past.height.with_noun("row")}",
+      )
       io.Error(reason) => give_up(output_lost, "the output is incomplete: {reason}")
     }
   }

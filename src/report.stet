@@ -1,8 +1,10 @@
 // Writes a piece's instructions as text.
 import unicode
-import ./assembly
-import ./chart { Seams }
+import ./assembly { Step }
+import ./chart { Chart, Seams }
+import ./fabric { Fabric }
 import ./instructions { Fill, Instructions }
+import ./section { Rows, Section }
 
 // What comes after the totals.
 pub type View = assembly | map
@@ -10,12 +12,26 @@ pub type View = assembly | map
 // Passes the text to `add` a part at a time, since a large piece has millions of lines.
 pub fn write<E>(made: Instructions, view: View, add: fn([u8]) fails E) {
   add(heading(made))
-  add("\nRing totals\n")
-  add(totals_table(made))
+  write_totals(made.fabric.chart, made.totals(), add)
   match view {
-    :assembly => write_steps(made, add)
-    :map => write_map(made, add)
+    :assembly => write_steps(made.fabric, made.steps, 0, add)
+    :map => write_map(made, Rows { first: 1, last: made.fabric.grid.height }, add)
   }
+}
+
+pub fn write_section<E>(section: Section, view: View, add: fn([u8]) fails E) {
+  whole = section.whole
+  add(heading(whole))
+  add("{rows_name(section.rows)}: {section.steps.size.with_noun("ring")}\n")
+  write_totals(whole.fabric.chart, section.totals(), add)
+  match view {
+    :assembly => write_steps(whole.fabric, section.steps, section.rings_above, add)
+    :map => write_map(whole, section.rows, add)
+  }
+}
+
+fn rows_name(rows: Rows) -> Text {
+  if rows.first == rows.last { "row {rows.first}" } else { "rows {rows.first} to {rows.last}" }
 }
 
 fn heading(made: Instructions) -> Text {
@@ -44,11 +60,12 @@ fn shape(seams: Seams) -> Str {
   }
 }
 
-fn totals_table(made: Instructions) -> Text {
+fn write_totals<E>(chart: Chart, totals: [Int], add: fn([u8]) fails E) {
+  add("\nRing totals\n")
   var rows: List<List<Text>> = [["size", "wire", "inner", "ratio", "rings"]]
-  for at, total in made.totals() {
+  for at, total in totals {
     if total == 0 { continue }
-    size = made.fabric.chart.sizes[at]
+    size = chart.sizes[at]
     rows.push([
       size.name.text,
       size.dimensions.wire.short_text(),
@@ -58,33 +75,33 @@ fn totals_table(made: Instructions) -> Text {
     ])
   }
 
-  unicode.format_table(rows, [:left, :right, :right, :right, :right])
+  add(unicode.format_table(rows, [:left, :right, :right, :right, :right]))
 }
 
-fn write_steps<E>(made: Instructions, add: fn([u8]) fails E) {
+fn write_steps<E>(fabric: Fabric, steps: [Step], rings_above: Size, add: fn([u8]) fails E) {
   add("\nAssembly\n")
-  fabric = made.fabric
-  number_width = "{made.steps.size}".size
-  for at, step in made.steps {
+  number_width = "{rings_above + steps.size}".size
+  for at, step in steps {
+    number = rings_above + at + 1
     size = fabric.chart.sizes[fabric.ring(step.ring).size]
     action = if not step.through.is_empty() {
       "through {step.through.map(other => fabric.label(other)).join(", ")}"
-    } else if at == 0 {
+    } else if number == 1 {
       "to start"
     } else {
       "to start a separate part"
     }
 
-    number = "{at + 1}".pad_start(number_width)
-    add("{number}. {fabric.label(step.ring)} ({size.name.text}) {action}\n")
+    padded = "{number}".pad_start(number_width)
+    add("{padded}. {fabric.label(step.ring)} ({size.name.text}) {action}\n")
   }
 }
 
-fn write_map<E>(made: Instructions, add: fn([u8]) fails E) {
+fn write_map<E>(made: Instructions, rows: Rows, add: fn([u8]) fails E) {
   add("\nMap\n")
   grid = made.fabric.grid
-  number_width = "{grid.height}".size
-  for row in 0..grid.height {
+  number_width = "{rows.last}".size
+  for row in rows.first - 1..rows.last {
     var marks = ""
     for column in 0..grid.width { marks.add(mark(made.fill(row * grid.width + column))) }
     add("{"{row + 1}".pad_start(number_width)} {marks}\n")

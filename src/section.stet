@@ -5,6 +5,25 @@ import ./instructions { Instructions }
 // Rows count from 1, as in labels, and both ends are included.
 pub data Rows { first: Size, last: Size } where 1 <= first <= last
 
+pub Rows is Shown {
+  fn text(self) -> Text { "{@first}-{@last}" }
+}
+
+pub Rows is FromText {
+  misfit = "must be a row from 1 up, or a range from low to high, such as 11-20"
+
+  // A number that's too large to hold is still a row, past the end of any piece. So the two ends
+  // are compared as they're written.
+  fn read(text: Str) -> Rows? {
+    (start, after_dash) = text.cut('-')
+    end = after_dash else start
+    first = try start.parse_size_clamped()
+    last = try end.parse_size_clamped()
+    runs_backward = start.pad_start(end.size, '0') > end.pad_start(start.size, '0')
+    if first == 0 or runs_backward { none } else { Rows { first, last } }
+  }
+}
+
 pub data PastLastRow { height: Size }
 
 pub type Section {
