@@ -901,7 +901,8 @@ fn compare_with_model(sample: Sample, chart: Str) {
       expect ran == CommandResult { stdout }
       expect model.follow(ran.stdout) == weave
       (top, _) = stdout.cut_text("Assembly\n")
-      expect mapped == CommandResult { stdout: "{top}Map\n{model.map_of(sample, weave)}" }
+      map = model.map_of(sample, weave, 1, model.height_of(sample))
+      expect mapped == CommandResult { stdout: "{top}Map\n{map}" }
     }
     :refused(complaints) => {
       expect ran.exit_code == 1 and ran.stdout == ""
@@ -941,6 +942,49 @@ test "so does a random shaped chart" (seed: u64) with scenarios {
 test "so do the first 600 shaped charts" with scenarios {
   with_tool(() => {
     for seed in 0..600 { try_chart(shaped_sample(u64(seed))) }
+  })
+}
+
+// Weaves a piece from the top down, some random number of rows in each evening.
+fn try_evenings(sample: Sample, seed: u64) {
+  var rng = random.new(seed)
+  chart = sample.lines.join("\n")
+  :made(weave, whole) = model.outcome_of(sample) else {
+    expect run_command("{sample.arguments()} --rows {1 + rng.below(6)}", input: chart)
+      == run_command(sample.arguments(), input: chart)
+    return
+  }
+
+  height = model.height_of(sample)
+  var woven = model.Weave {}, first = 1
+  while first <= height {
+    last = min(first + rng.below(3), height)
+    arguments = "{sample.arguments()} --rows {first}-{last}"
+    ran = run_command(arguments, input: chart)
+    expect ran == CommandResult { stdout: model.rows_of(sample, weave, whole, first, last) }
+    woven.carry_on(ran.stdout)
+
+    stdout = "{ran.stdout.cut_text("Assembly\n").0}Map\n{model.map_of(sample, weave, first, last)}"
+    expect run_command("{arguments} --map", input: chart) == CommandResult { stdout }
+    first = last + 1
+  }
+
+  expect woven == weave
+
+  // All the rows at once get the list that's printed without `--rows`.
+  all = run_command("{sample.arguments()} --rows 1-{height}", input: chart)
+  expect all.stdout.cut_text("Ring totals").1 == whole.cut_text("Ring totals").1
+}
+
+test "a random chart's evenings get the model's instructions, and make the whole piece" (seed: u64)
+    with scenarios {
+  with_tool(() => try_evenings(random_sample(seed, is_shaped: each(false, true)), seed))
+}
+
+test "so do the evenings of the first 300 plain and shaped charts" with scenarios {
+  is_shaped = each(false, true)
+  with_tool(() => {
+    for seed in 0..300 { try_evenings(random_sample(u64(seed), is_shaped), u64(seed)) }
   })
 }
 

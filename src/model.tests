@@ -222,30 +222,43 @@ fn tight_rings(sample: Sample, picture: Picture, weave: Weave) -> List<Complaint
   complaints
 }
 
-fn instructions_for(sample: Sample, picture: Picture, weave: Weave, left_out: Int) -> Text {
-  var list = "", parts = 0, left = weave.sizes.keys(), added = Set<Text>(), reached = Set<Text>()
+fn row_of(ring: Str) -> Int {
+  ring[1..].cut('c').0.to_int() else panic("a label has a row")
+}
+
+// The list for the rings of these rows, when all those above them have been woven.
+fn list_for(weave: Weave, first: Int, last: Int) -> Text {
+  var added = Set.of(weave.sizes.keys().filter(ring => row_of(ring) < first))
+  var left = weave.sizes.keys().filter(ring => first <= row_of(ring) <= last)
+  var list = "", reached = Set.of(added.keys().flat_map(ring => weave.partners(ring)))
+  last_number = added.size + left.size
   while not left.is_empty() {
     ring = left.remove(left.find_where(each => reached.has(each)) else 0)
     through = weave.partners(ring).filter(other => added.has(other))
     added.add(ring)
     reached.extend(weave.partners(ring))
 
-    number = "{added.size}".pad_start("{weave.sizes.size}".size)
+    number = "{added.size}".pad_start("{last_number}".size)
     list.add("{number}. {ring} ({weave.sizes[ring]}) ")
     if through.is_empty() {
-      parts += 1
-      list.add(if parts == 1 { "to start\n" } else { "to start a separate part\n" })
+      list.add(if added.size == 1 { "to start\n" } else { "to start a separate part\n" })
     } else {
       list.add("through {through.join(", ")}\n")
     }
   }
 
+  list
+}
+
+fn instructions_for(sample: Sample, picture: Picture, weave: Weave, left_out: Int) -> Text {
+  list = list_for(weave, 1, picture.size)
+  parts = list.count("to start")
   var top = heading(sample.pieces[sample.wanted], picture, weave, parts)
   if left_out > 0 {
     top.add("\n{left_out.with_noun("ring")} left out for too few links")
   }
 
-  "{top}\n\nRing totals\n{totals(sample, weave)}\nAssembly\n{list}"
+  "{top}\n\nRing totals\n{totals(sample, weave.sizes.values())}\nAssembly\n{list}"
 }
 
 fn heading(piece: Piece, picture: Picture, weave: Weave, parts: Int) -> Text {
@@ -258,24 +271,38 @@ fn heading(piece: Piece, picture: Picture, weave: Weave, parts: Int) -> Text {
     + (if parts > 1 { ", in {parts} separate parts" } else { "" })
 }
 
-fn totals(sample: Sample, weave: Weave) -> Text {
+// `used` has the size of each ring.
+fn totals(sample: Sample, used: [Text]) -> Text {
+  if used.is_empty() { return "size  wire  inner  ratio  rings\n" }
   var table = "size   wire  inner  ratio  rings\n"
   for (size, ratio) in [("small", "3.99"), ("large", "4.00")] {
     gauge = gauge_of(sample, size)
     columns = "{hundredths(gauge.wire)}  {hundredths(gauge.inner).pad_start(5)}   {ratio}"
-    total = weave.sizes.values().count(each => each == size)
+    total = used.count(each => each == size)
     if total > 0 { table.add("{size}   {columns}  {"{total}".pad_start(5)}\n") }
   }
 
   table
 }
 
-// What `--map` prints after `Map`, for a piece that's made with this weave.
-pub fn map_of(sample: Sample, weave: Weave) -> Text {
+pub fn height_of(sample: Sample) -> Int { picture_of(sample).size }
+
+// What `--rows` prints, for a piece that's made with this weave and prints `whole` without it.
+pub fn rows_of(sample: Sample, weave: Weave, whole: Str, first: Int, last: Int) -> Text {
+  rings = weave.sizes.keys().filter(ring => first <= row_of(ring) <= last)
+  name = if first == last { "row {first}" } else { "rows {first} to {last}" }
+  "{whole.cut_text("\n\n").0}\n{name}: {rings.size.with_noun("ring")}\n"
+    + "\nRing totals\n{totals(sample, rings.map(ring => weave.sizes[ring]))}"
+    + "\nAssembly\n{list_for(weave, first, last)}"
+}
+
+// What `--map` prints after `Map`, for these rows of a piece that's made with this weave.
+pub fn map_of(sample: Sample, weave: Weave, first: Int, last: Int) -> Text {
   picture = picture_of(sample)
   var map = ""
   for row, line in picture {
-    map.add("{"{row + 1}".pad_start("{picture.size}".size)} ")
+    if not first <= row + 1 <= last { continue }
+    map.add("{"{row + 1}".pad_start("{last}".size)} ")
     for column, tile in line {
       rings = sample.tiles[tile].rings
       kept = rings.count(ring => weave.sizes.has("{cell_name(row, column)}.{ring.name}"))
@@ -300,30 +327,36 @@ pub fn map_of(sample: Sample, weave: Weave) -> Text {
 
 // Follows printed instructions as a maker would, and returns what they make.
 pub fn follow(printed: Str) -> Weave {
-  (top, some(list)) = printed.cut_text("Assembly\n") else panic("there's no list")
   var weave = Weave {}
-  for at, line in list.lines() {
+  weave.carry_on(printed)
+  summary = printed.lines()[1].words().list()
+  expect summary[0] == "{weave.sizes.size}" and summary[3] == "{weave.links.size / 2}"
+  weave
+}
+
+// Adds a list's rings to the work so far. They have to be just those that its totals count out.
+pub fn Weave.carry_on(edit self, printed: Str) {
+  (top, some(list)) = printed.cut_text("Assembly\n") else panic("there's no list")
+  var used = List<Text>()
+  for line in list.lines() {
     words = line.words().map(word => "{word.trim_chars(ascii_set("(),"))}")
     ring = words[1]
-    expect words[0] == "{at + 1}." and not weave.sizes.has(ring)
+    expect words[0] == "{@sizes.size + 1}." and not @sizes.has(ring)
     if words[3] == "through" {
       for other in words[4..] {
-        expect weave.sizes.has(other) and not weave.links.has((ring, other))
-        weave.links.extend([(ring, other), (other, ring)])
+        expect @sizes.has(other) and not @links.has((ring, other))
+        @links.extend([(ring, other), (other, ring)])
       }
     }
 
-    weave.sizes[ring] = words[2]
+    @sizes[ring] = words[2]
+    used.push(words[2])
   }
 
-  summary = top.lines()[1].words().list()
-  expect summary[0] == "{weave.sizes.size}" and summary[3] == "{weave.links.size / 2}"
   for size in ["small", "large"] {
     total = top.lines().first_where(line => line.starts_with(size))?.words().last() else "0"
-    expect total == "{weave.sizes.values().count(each => each == size)}"
+    expect total == "{used.count(each => each == size)}"
   }
-
-  weave
 }
 
 // Reads back the messages that the command printed.
@@ -416,4 +449,16 @@ test "shaped charts reach each way that leaving rings out can matter" {
   expect cut.count(sample => would_have_fault(sample, :overfull)) >= 3
   expect cut.count(sample => would_have_fault(sample, :too_tight)) >= 3
   expect samples.count(sample => has_fault(sample, :no_rings) and not has_empty_cells(sample)) >= 5
+}
+
+// Lists the rings that a list adds, in its order.
+fn rings_in(list: Str) -> List<Text> { list.lines().map(line => "{line.words().list()[1]}") }
+
+test "random charts have rings that wait for a lower row" {
+  outcomes = List.filled_by(300, seed => outcome_of(random_sample(u64(seed))))
+  lists = outcomes.filter_map(outcome => {
+    if outcome is :made(_, text) { text.cut_text("Assembly\n").1.map(rings_in) } else { none }
+  })
+
+  expect lists.count(rings => not rings.map(ring => row_of(ring)).is_sorted()) >= 20
 }
