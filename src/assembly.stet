@@ -120,6 +120,10 @@ pub fn plan_after(links: Links, is_there: [Bool], is_wanted: [Bool]) -> List<Ste
       every other in step.through { is_there.get(other) == true or order[..done].has(other) }
     }
 
+    invariant every done, step in steps {
+      if step.through.is_empty() { not touches(links, is_there, order[..done], order[done]) }
+    }
+
     // A ring is in the order only once, so it hasn't been added yet.
     prove order.count_of(ring) == order[..at].count_of(ring) + order[at..].count_of(ring)
     prove not is_added[ring]
@@ -129,6 +133,8 @@ pub fn plan_after(links: Links, is_there: [Bool], is_wanted: [Bool]) -> List<Ste
     is_added[ring] = true
   }
 
+  prove every each, added in is_added { added == (is_there[each] or is_wanted[each]) }
+  prove steps.map(step => step.ring) == order
   steps
 }
 
@@ -155,11 +161,23 @@ fn choose_order(links: Links, is_there: [Bool], is_wanted: [Bool]) -> List<Size>
 
   var order = List<Size>(), is_waiting = copy is_wanted, within_reach = Heap<Size>()
   for ring, there in is_there {
+    invariant every each: Size {
+      within_reach.items().has(each)
+        == (is_wanted.get(each) == true
+          and any other in 0..ring { is_there[other] and links.joins(other, each) })
+    }
+
     if there { reach_from(links, ring, is_waiting, edit within_reach) }
   }
 
   for start in 0..links.partners.size {
+    invariant every each in 0..start { not is_waiting[each] }
+    invariant is_on_course(links, is_there, is_wanted, order, is_waiting, within_reach.items())
+
     while is_waiting[start] {
+      invariant every each in 0..start { not is_waiting[each] }
+      invariant is_on_course(links, is_there, is_wanted, order, is_waiting, within_reach.items())
+
       ring = within_reach.pop((a, b) => a < b) else start
       if not is_waiting[ring] { continue }
       is_waiting[ring] = false
@@ -171,8 +189,48 @@ fn choose_order(links: Links, is_there: [Bool], is_wanted: [Bool]) -> List<Size>
   order
 }
 
+// Each wanted ring is either in the order or waiting, and those that are waiting are within reach
+// just if they go through the work so far.
+spec fn is_on_course(
+  links: Links,
+  is_there: [Bool],
+  is_wanted: [Bool],
+  order: [Size],
+  is_waiting: [Bool],
+  within_reach: [Size],
+) -> Bool {
+  is_waiting.size == is_wanted.size
+    and order.size + is_waiting.count(waiting => waiting) == is_wanted.count(wanted => wanted)
+    and (every ring in order { ring < is_wanted.size })
+    and (every ring, waiting in is_waiting {
+      order.count_of(ring) + Int(waiting) == Int(is_wanted[ring])
+    })
+    and (every ring in within_reach {
+      ring < is_wanted.size and touches(links, is_there, order, ring)
+    })
+    and (every ring, waiting in is_waiting {
+      if waiting and touches(links, is_there, order, ring) { within_reach.has(ring) }
+    })
+    and every at, ring in order {
+      touches(links, is_there, order[..at], ring)
+        or is_stuck(links, is_there, is_wanted, order[..at])
+    }
+}
+
 fn reach_from(links: Links, ring: Size, is_waiting: [Bool], edit within_reach: Heap<Size>) {
-  for other in links.partners[ring] {
+  require is_waiting.size == links.partners.size
+  claim every other: Size {
+    within_reach.items().has(other)
+      == ((old within_reach).items().has(other) or (links.joins(ring, other) and is_waiting[other]))
+  }
+
+  for done, other in links.partners[ring] {
+    invariant every each: Size {
+      within_reach.items().has(each)
+        == ((old within_reach).items().has(each)
+          or (links.partners[ring][..done].has(each) and is_waiting[each]))
+    }
+
     if is_waiting[other] { within_reach.push(other, (a, b) => a < b) }
   }
 }

@@ -116,7 +116,11 @@ pub spec fn Fabric.empty_cell_count(self) -> Int {
 }
 
 // The row in a ring's label.
-pub fn Fabric.row(self, ring: Size) -> Int { @grid.row(@rings[ring].cell) }
+pub fn Fabric.row(self, ring: Size) -> Int {
+  claim (result - 1) * @grid.width <= @rings[ring].cell < result * @grid.width
+
+  @grid.row(@rings[ring].cell)
+}
 
 // Names a ring for the maker, as in r2c5.a.
 pub fn Fabric.label(self, ring: Size) -> Text {

@@ -34,6 +34,10 @@ pub type Instructions {
   // No ring has to go around a wire, or two wires, that it's too small for.
   claim clearance.lets_wires_through(@fabric, @stays)
 
+  // The links are the chart's, among the rings that stay.
+  claim @links.partners.size == @stays.size
+  claim every a: Size, b: Size { @links.joins(a, b) == @fabric.is_linked_among(a, b, @stays) }
+
   // The list adds each ring that stays once, and no other.
   claim @steps.size == @stays.count(kept => kept)
   claim every step in @steps { step.ring < @fabric.rings.size }

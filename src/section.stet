@@ -39,10 +39,11 @@ pub type Section {
     == range_list(0, @whole.stays.size).count(ring => stays_in(@whole, ring, 1, @rows.first - 1))
 
   // The list adds each ring that stays in these rows once, and no other.
+  claim @steps.size == range_list(0, @whole.stays.size)
+    .count(ring => stays_in(@whole, ring, @rows.first, @rows.last))
   claim every step in @steps { step.ring < @whole.fabric.rings.size }
   claim every ring in 0..@whole.fabric.rings.size {
-    @steps.map(step => step.ring).count_of(ring)
-      == Int(stays_in(@whole, ring, @rows.first, @rows.last))
+    times_added(@steps, ring) == Int(stays_in(@whole, ring, @rows.first, @rows.last))
   }
 
   // It makes each link whose lower ring is in these rows once, and no other.
@@ -61,6 +62,41 @@ pub type Section {
     }
   }
 
+// Where I break off for the night makes no difference: two evenings, one below the other, add the
+// rings and make the links that one long evening would, and no step's number is skipped or
+// repeated.
+pub proof fn evenings_add_up(upper: Section, lower: Section, both: Section) {
+  require identical(upper.whole, both.whole), identical(lower.whole, both.whole)
+  require lower.rows.first == upper.rows.last + 1
+  require both.rows.first == upper.rows.first, both.rows.last == lower.rows.last
+  claim lower.rings_above == upper.rings_above + upper.steps.size
+  claim every ring in 0..both.whole.stays.size {
+    times_added(upper.steps, ring) + times_added(lower.steps, ring) == times_added(both.steps, ring)
+  }
+
+  claim every a: Size, b: Size {
+    assembly.times_linked(upper.steps, a, b) + assembly.times_linked(lower.steps, a, b)
+      == assembly.times_linked(both.steps, a, b)
+  }
+}
+
+// And when I've done all the rows, I have the whole piece.
+pub proof fn all_rows_make_the_piece(all: Section) {
+  require all.rows.first == 1, all.rows.last == all.whole.fabric.grid.height
+  claim all.rings_above == 0
+  claim every ring in 0..all.whole.stays.size {
+    times_added(all.steps, ring) == times_added(all.whole.steps, ring)
+  }
+
+  claim every a: Size, b: Size {
+    assembly.times_linked(all.steps, a, b) == assembly.times_linked(all.whole.steps, a, b)
+  }
+}
+
+spec fn times_added(steps: [Step], ring: Size) -> Int {
+  steps.map(step => step.ring).count_of(ring)
+}
+
 spec fn stays_in(whole: Instructions, ring: Int, first_row: Int, last_row: Int) -> Bool {
   whole.stays.get(ring) == true and first_row <= whole.fabric.row(ring) <= last_row
 }
@@ -70,6 +106,20 @@ pub fn Section.new(take whole: Instructions, rows: Rows) -> Section {
   claim succeeds == (rows.last <= (old whole).fabric.grid.height)
   claim if fails PastLastRow { height } { height == (old whole).fabric.grid.height }
   claim if succeeds { identical(result.whole, old whole) and result.rows == rows }
+
+  // A ring is only left loose when none that's still to be added goes through the work so far.
+  claim if succeeds {
+    every at, step in result.steps {
+      if step.through.is_empty() {
+        assembly.is_stuck(
+          result.whole.links,
+          rings_in_rows(result.whole, 1, rows.first - 1),
+          rings_in_rows(result.whole, rows.first, rows.last),
+          result.steps.map(each => each.ring)[..at],
+        )
+      }
+    }
+  }
 
   height = whole.fabric.grid.height
   if rows.last > height { fail PastLastRow { height } }
