@@ -108,6 +108,7 @@ pub fn plan_after(links: Links, is_there: [Bool], is_wanted: [Bool]) -> List<Ste
   order = choose_order(links, is_there, is_wanted)
   var steps = List<Step>(), is_added = copy is_there
   for at, ring in order {
+    // The steps follow the order, and have made each new link among the rings that are now there.
     invariant steps.map(step => step.ring) == order[..at]
     invariant every each, added in is_added { added == (is_there[each] or order[..at].has(each)) }
     invariant every a: Size, b: Size {
@@ -224,13 +225,7 @@ fn reach_from(links: Links, ring: Size, is_waiting: [Bool], edit within_reach: H
       == ((old within_reach).items().has(other) or (links.joins(ring, other) and is_waiting[other]))
   }
 
-  for done, other in links.partners[ring] {
-    invariant every each: Size {
-      within_reach.items().has(each)
-        == ((old within_reach).items().has(each)
-          or (links.partners[ring][..done].has(each) and is_waiting[each]))
-    }
-
+  for other in links.partners[ring] {
     if is_waiting[other] { within_reach.push(other, (a, b) => a < b) }
   }
 }

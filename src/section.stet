@@ -134,6 +134,8 @@ pub fn Section.new(take whole: Instructions, rows: Rows) -> Section {
 fn rings_in_rows(whole: Instructions, first_row: Size, last_row: Size) -> List<Bool> {
   claim result.size == whole.stays.size
   claim every ring, is_in in result { is_in == stays_in(whole, ring, first_row, last_row) }
+  claim result.count(is_in => is_in)
+    == range_list(0, whole.stays.size).count(ring => stays_in(whole, ring, first_row, last_row))
 
   List.filled_by(whole.stays.size, ring => {
     whole.stays[ring] and first_row <= whole.fabric.row(ring) <= last_row
