@@ -25,7 +25,8 @@ Build it with `stet build`, which writes tmp/main. Copy that to your PATH as `ma
 
 `r2c1.a` is ring `a` of the tile in row 2, column 1. The chart's first piece is made, unless
 `--piece NAME` picks another. `-` reads the chart from standard input. `--map` shows the piece's
-[shape](#shaped-pieces) in place of the list.
+[shape](#shaped-pieces) in place of the list, and `--rows 11-20` prints
+[just those rows](#just-some-rows).
 
 Mistakes go to standard error, and point into the chart:
 
@@ -43,13 +44,15 @@ Mistakes go to standard error, and point into the chart:
       2 | ratio 2.9 holds 3
         | ^^^^^^^^^^^^^^^^^
 
-The exit code is 1 if the piece can't be made as asked, 2 for a wrong command line or an unreadable
-file, and 3 if the output couldn't be written, or 141 if its reader left, as `head` does.
+The exit code is 1 if the piece can't be made as asked, 2 for a wrong command line, rows that the
+piece doesn't have or an unreadable file, and 3 if the output couldn't be written, or 141 if its
+reader left, as `head` does.
 
 A piece may have up to 5,000,000 rings, and a larger one is refused at once. That counts the rings
 before any is left out, and each empty cell as one. The piece is held in memory, and that many rings
-of European 4-in-1 take about 800 MB and 3 to 4 seconds. A weave with more links takes more. If memory
-runs out, the exit code is 102, unless the system kills the program first.
+of European 4-in-1 take about 800 MB and 3 to 4 seconds. A weave with more links takes more, and
+`--rows` takes up to half as much again if it asks for most of the piece. If memory runs out, the exit
+code is 102, unless the system kills the program first.
 
 ## Charts
 
@@ -156,6 +159,42 @@ in which a ring needs more links than the table lets its size hold.
 Unmet links and a tube's girth are judged before any ring is left out, so a misspelling is never
 trimmed away. Overfull and too tight are judged on the rings that stay.
 
+## Just some rows
+
+If you weave from the top down, `--rows 3-4` gives the instructions for rows 3 to 4, both included,
+and `--rows 3` for one row. Rows are numbered as in the labels.
+
+    $ maille examples/european.maille --width 2 --height 5 --rows 3-4
+    sheet: 5 rows by 2 columns, flat
+    20 rings and 27 links
+    rows 3 to 4: 8 rings
+
+    Ring totals
+    size   wire  inner  ratio  rings
+    steel   1.2    4.8   4.00      8
+
+    Assembly
+     9. r3c1.a (steel) through r2c1.b
+    10. r3c1.b (steel) through r3c1.a
+    11. r3c2.a (steel) through r2c1.b, r2c2.b, r3c1.b
+    12. r3c2.b (steel) through r3c2.a
+    13. r4c1.a (steel) through r3c1.b
+    14. r4c1.b (steel) through r4c1.a
+    15. r4c2.a (steel) through r3c1.b, r3c2.b, r4c1.b
+    16. r4c2.b (steel) through r4c2.a
+
+The heading describes the whole piece, apart from its last line. The totals and the list have only
+the rings of those rows, and the step numbers go on from the rows above. With `--map`, only those rows
+are drawn. The whole piece is still checked, and which rings are left out doesn't depend on the range.
+
+The list takes it that all the rows above are woven, and none below. So it isn't always a stretch of
+the whole list, where a ring may wait for a lower row so as to have something to go through. Here that
+ring is added with its own row, `to start a separate part`, and the lower row joins it on. If you began
+with the whole list, check that you've finished just the rows above before you switch.
+
+Rows with no rings get an empty table and list. A range that's malformed, includes 0, runs backward
+or goes past the last row is refused.
+
 ## What's proved and what's tested
 
 The proofs start from the chart as the parser read it, and end at the list, the totals and the map,
@@ -182,6 +221,19 @@ Proved, for any piece that gets instructions:
 - The number left out is that of the rings that don't stay, and the map's verdict on a cell says
   rightly whether it's empty, or whether all, some or none of its rings stay.
 
+There, the list and the totals are the whole piece's. Proved for `--rows`:
+- The list adds each ring that stays in those rows once, and no other. It only sends a ring through
+  rings that stay in the rows above, or that it has added already.
+- It makes a link between two rings that stay once if the lower of them is in those rows, and makes no
+  other.
+- A ring is only left loose when no ring that's still to be added goes through the work so far.
+- Each size's total is the number of such rings in that list.
+- The count that the step numbers go on from is that of the rings that stay in the rows above.
+- Two ranges, one just below the other, add the same rings and make the same links as one that covers
+  both, and the second's numbers go on from the first's. All the rows at once add the same rings and
+  make the same links as the whole list.
+- A range that's been read is refused, for a good piece, exactly when it goes past the last row.
+
 Proved about refusals:
 - A piece is refused, with at least one mistake, exactly when one of these is so:
   - it, or any tile of the chart, isn't a rectangle or has over 2^48 cells
@@ -199,14 +251,14 @@ Proved about refusals:
 Only tested, by examples and by comparing the command's output for random charts with a slow model:
 - reading the chart and the command line, including which piece is picked, which size or tile a name
   stands for, that only `.` makes a cell with no rings, and which way each direction points
-- the printed text: the rings' labels, the list, the table of totals, the map's characters and their
-  places, and the heading's counts of links and separate parts
-- that `--map` refuses just what's refused without it
+- the printed text: the rings' labels, the list and its numbers, the table of totals, the map's rows,
+  characters and their places, and the heading's counts of links and separate parts
+- that `--map` refuses just what's refused without it, and `--rows` reports the same mistakes
 - that the list takes the rings in reading order wherever it can
 - which mistakes are reported, in what order, the rings that they name and the places that they
   point at
 - that the program doesn't crash or hang, and stays quick when the longest strip unravels
 
-The wording of the messages, mistakes in the notation, and the message for needing too much, are tested
-by examples alone. That the parser gives a tile no name twice, and no link from a ring to itself, is
-checked again on every run.
+The wording of the messages, mistakes in the notation or in a range of rows, and the message for needing
+too much, are tested by examples alone. That the parser gives a tile no name twice, and no link from a
+ring to itself, is checked again on every run.
