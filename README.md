@@ -197,8 +197,9 @@ or goes past the last row is refused.
 
 ## What's proved and what's tested
 
-The proofs start from the chart as the parser read it, and end at the list, the totals and the map,
-before they're written as text. They cover any run that finishes.
+The proofs start once the chart and the command line have been read, and stop before the list, the
+totals and the map are written as text. Reading and writing are only tested, and so is that a run
+finishes. Below, a ring *stays* if it isn't left out for too few links.
 
 Proved, for any piece that gets instructions:
 - It's laid out from the given chart, at the given size and with its seams. Each cell has the tile
@@ -207,32 +208,33 @@ Proved, for any piece that gets instructions:
 - Every link meets a ring of the name that it asks for, in the cell that it points to, unless it
   crosses an edge that isn't joined or points into an empty cell. That includes the links of rings
   that are left out.
-- Each ring that stays is linked with at least as many rings that stay as it needs. No ring is left
-  out that could have stayed: any set of rings in which each has its needs met is among those that do.
-- Among the rings that stay, none has more links, from any tile, than the table gives for the highest
-  ratio that it reaches. Of those linked with a ring, no one wire, and no two together, are more than
-  its inner diameter.
-- The list adds each ring that stays once, and no other, and only sends a ring through rings that are
+- Each ring that stays has the links that it `needs`, to rings that also stay. No ring is left out
+  that could have stayed, by itself or together with others.
+- No ring that stays is overfull or too tight, as [Charts](#charts) defines them. That counts its
+  links to all the rings that stay, from any tile and across seams.
+- The count of rings left out is right. So is whether the map takes a cell to be empty, or to keep all,
+  some or none of its rings.
+
+Proved, for the whole piece's list and totals:
+- The list adds each ring that stays once, and no other. It only sends a ring through rings that are
   already there.
 - It makes each of the chart's links between two rings that stay once, and no other.
-- A ring is only left loose when all the rings before it have all those links.
-- Each size's total is the number of such rings in the list, and also the number in the piece's cells
-  less those that are left out.
-- The number left out is that of the rings that don't stay, and the map's verdict on a cell says
-  rightly whether it's empty, or whether all, some or none of its rings stay.
+- It only starts a separate part when no ring that's still to be added goes through the work so far.
+- Each size's total is the number of rings of that size that the list adds. That's also the number in
+  the piece's cells, less those that are left out.
 
-There, the list and the totals are the whole piece's. Proved for `--rows`:
+Proved, for the list and totals with `--rows`:
 - The list adds each ring that stays in those rows once, and no other. It only sends a ring through
-  rings that stay in the rows above, or that it has added already.
-- It makes a link between two rings that stay once if the lower of them is in those rows, and makes no
-  other.
-- A ring is only left loose when no ring that's still to be added goes through the work so far.
-- Each size's total is the number of such rings in that list.
-- The count that the step numbers go on from is that of the rings that stay in the rows above.
-- Two ranges, one just below the other, add the same rings and make the same links as one that covers
-  both, and the second's numbers go on from the first's. All the rows at once add the same rings and
-  make the same links as the whole list.
-- A range that's been read is refused, for a good piece, exactly when it goes past the last row.
+  rings that it has added already, or that stay in the rows above.
+- It makes each link between two rings that stay once, if the lower ring is in those rows. It makes no
+  other link.
+- It only starts a separate part when no ring that's still to be added *in those rows* goes through
+  the work so far, which includes the rows above.
+- Each size's total is the number of rings of that size that the list adds.
+- The step numbers go on from the right count, which is the number of rings that stay in the rows above.
+- Where you break off changes no ring or link. Rows 1-10 and then 11-20 add the same rings and make the
+  same links as rows 1-20, and all the rows together give those of the whole list. The order of the
+  steps may differ.
 
 Proved about refusals:
 - A piece is refused, with at least one mistake, exactly when one of these is so:
@@ -247,6 +249,8 @@ Proved about refusals:
   starts above one of the sizes.
 - With a good table, a chart is refused for its `needs` exactly when a ring of some tile needs more
   than its size holds.
+- With a good piece, a range of rows that runs forward from row 1 or later is refused exactly when it
+  goes past the last row.
 
 Only tested, by examples and by comparing the command's output for random charts with a slow model:
 - reading the chart and the command line, including which piece is picked, which size or tile a name
