@@ -35,3 +35,34 @@ second and third in an earlier ticket.
 4. **The limit counts rings, and not links.** 5,000,000 rings with 40 links each took 3.8 GB and 15 s,
    even with `--map`, and with no warning. That's far denser than the examples, but it could use up a
    small machine's memory.
+
+## 2027-01-06, at e6639ba: no bug found
+
+This review looked where the one above didn't. Tried on the built program:
+- The messages for 12,000 random charts, against a model written for this review. The charts had tabs,
+  wide and accented names, CR LF and byte-order marks. Every unmet link, overfull or tight ring, narrow
+  tube and piece with no rings had the model's wording, rings, order, line, column and carets, and so
+  did the places of the notes. The refused charts were spread over the list, `--map` and `--rows`.
+- Six weaves that aren't among the examples: Byzantine, Half Persian 3-in-1, European 6-in-1,
+  King's maille, and Japanese 6-in-1 and 12-in-2. Each had the right counts of rings and links when flat,
+  as a tube and as a loop.
+- 28 slips and odd spellings, such as `1,2`, `3/64`, `1.2mm`, `a, b:`, a lost `end` and invisible
+  characters. Each was refused at its place, or read as README.md says. Stating links from their other
+  end, or moving the fit table last, changed nothing. README.md's four samples print as shown.
+- A reader that waits 11 minutes, as a pager would, and a chart that stalls as long halfway. Also
+  non-blocking pipes, a terminal as input, and stopping and resuming the program. No output was lost.
+  Closed streams, a limit on file size and odd file names got the right exit codes.
+- Charts that are large in other ways: 20,000 sizes or pieces, 50,000 mistakes on one line, and 50 MB of
+  one word or of blank lines. None took over 2 s. At 5,000,000 rings, time and memory are as README.md
+  says. A fit table of 100 rows made that 4 s, and one of 1,000 rows 15 s.
+
+### For the owner to decide
+The four gaps above are still there. This one is close to the third, but no sample can show it.
+
+5. **In a chain, a link that points the wrong way is dropped at every size.** In
+   examples/bracelet.maille, change `link g1 g2: east.s1 east.s2` to
+   `link g1 g2: east.s1 southeast.s2`. With `--width 30` it gets a list and exit 0, with 184 links in place
+   of 244, so each gold ring misses a silver one. SPEC.md allows that, since the link crosses the outer
+   border. But README.md's safeguard, a sample with three repeats each way, can't be used on a piece
+   that's always one row high and refuses `--height`. Should the output mention a link that's never
+   made anywhere in the piece?
