@@ -1011,17 +1011,25 @@ test "warnings are for the whole piece, whichever rows are shown, unless those a
   })
 }
 
+// A run that gets instructions also gets the model's warnings, each with two lines that quote it.
+fn expect_instructions(ran: CommandResult, sample: Sample, stdout: Str) {
+  expect ran.exit_code == 0 and ran.stdout == stdout
+  warnings = model.warnings_of(sample)
+  expect ran.stderr.lines().chunks(3).map(lines => "{lines[0]}") == warnings
+  expect ran.stderr.lines().size == 3 * warnings.size
+}
+
 // `chart` is the sample's lines as they're saved.
 fn compare_with_model(sample: Sample, chart: Str) {
   ran = run_command(sample.arguments(), input: chart)
   mapped = run_command("{sample.arguments()} --map", input: chart)
   match model.outcome_of(sample) {
     :made(weave, stdout) => {
-      expect ran == CommandResult { stdout }
+      expect_instructions(ran, sample, stdout)
       expect model.follow(ran.stdout) == weave
       (top, _) = stdout.cut_text("Assembly\n")
       map = model.map_of(sample, weave, 1, model.height_of(sample))
-      expect mapped == CommandResult { stdout: "{top}Map\n{map}" }
+      expect mapped == CommandResult { stdout: "{top}Map\n{map}", stderr: ran.stderr }
     }
     :refused(complaints) => {
       expect ran.exit_code == 1 and ran.stdout == ""
@@ -1080,11 +1088,11 @@ fn try_evenings(sample: Sample, seed: u64) {
     last = min(first + rng.below(3), height)
     arguments = "{sample.arguments()} --rows {first}-{last}"
     ran = run_command(arguments, input: chart)
-    expect ran == CommandResult { stdout: model.rows_of(sample, weave, whole, first, last) }
+    expect_instructions(ran, sample, model.rows_of(sample, weave, whole, first, last))
     woven.carry_on(ran.stdout)
 
     stdout = "{ran.stdout.cut_text("Assembly\n").0}Map\n{model.map_of(sample, weave, first, last)}"
-    expect run_command("{arguments} --map", input: chart) == CommandResult { stdout }
+    expect_instructions(run_command("{arguments} --map", input: chart), sample, stdout)
     first = last + 1
   }
 

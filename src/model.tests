@@ -91,6 +91,46 @@ pub fn outcome_of(sample: Sample) -> Outcome {
 
 fn cell_name(row: Int, column: Int) -> Text { "r{row + 1}c{column + 1}" }
 
+// The row and column that a link leads to, or none if it crosses the outer border.
+fn next_door(piece: Piece, picture: Picture, row: Int, column: Int, way: Int) -> (Int, Int)? {
+  (rows, columns) = (picture.size, picture[0].size)
+  (_, down, right) = ways[way]
+  r = if piece.joins_ends { (row + down + rows) % rows } else { row + down }
+  c = if piece.joins_sides { (column + right + columns) % columns } else { column + right }
+  if r < 0 or r == rows or c < 0 or c == columns { none } else { (r, c) }
+}
+
+// The first line of each warning, for a piece that's made.
+pub fn warnings_of(sample: Sample) -> List<Text> {
+  picture = picture_of(sample)
+  var warnings = List<Text>()
+  for at, tile in sample.tiles {
+    for link in tile.links {
+      var fates = Set<Text>()
+      for row, line in picture {
+        for column, placed in line {
+          if placed != at { continue }
+          next = next_door(sample.pieces[sample.wanted], picture, row, column, link.way)
+          fates.add(match next {
+            none => "crosses the outer border"
+            some((r, c)) if sample.tiles[picture[r][c]].is_empty_cell() =>
+              "points into an empty cell"
+            else => "is made"
+          })
+        }
+      }
+
+      if fates.is_empty() or fates.has("is made") { continue }
+      warnings.push(
+        "<stdin>:{link.at}: warning: this link is never made, since every copy of it "
+          + fates.keys().sorted().join(" or ")
+      )
+    }
+  }
+
+  warnings
+}
+
 // Returns the weave and its unmet links, or fails if a tube is too narrow.
 fn weave_of(sample: Sample, picture: Picture) -> (Weave, List<Complaint>) {
   piece = sample.pieces[sample.wanted]
@@ -106,9 +146,7 @@ fn weave_of(sample: Sample, picture: Picture) -> (Weave, List<Complaint>) {
 
       for link in tile.links {
         (_, down, right) = ways[link.way]
-        r = if piece.joins_ends { (row + down + rows) % rows } else { row + down }
-        c = if piece.joins_sides { (column + right + columns) % columns } else { column + right }
-        if r < 0 or r == rows or c < 0 or c == columns { continue }
+        (r, c) = next_door(piece, picture, row, column, link.way) else continue
 
         (a, b) = ("{cell_name(row, column)}.{link.from}", "{cell_name(r, c)}.{link.to}")
         next = sample.tiles[picture[r][c]]
@@ -449,6 +487,16 @@ test "shaped charts reach each way that leaving rings out can matter" {
   expect cut.count(sample => would_have_fault(sample, :overfull)) >= 3
   expect cut.count(sample => would_have_fault(sample, :too_tight)) >= 3
   expect samples.count(sample => has_fault(sample, :no_rings) and not has_empty_cells(sample)) >= 5
+}
+
+test "shaped charts reach each reason for a warning, and have pieces with none" {
+  samples = List.filled_by(600, seed => shaped_sample(u64(seed)))
+  warned = samples.filter(sample => outcome_of(sample) is :made(_, _)).map(warnings_of)
+  expect warned.count(warnings => warnings.is_empty()) >= 20
+  expect warned.count(warnings => warnings.size > 1) >= 20
+  for reason in ["outer border", "it points into an empty cell", "or points into an empty cell"] {
+    expect warned.count(warnings => warnings.any(warning => warning.ends_with(reason))) >= 5
+  }
 }
 
 // Lists the rings that a list adds, in its order.
