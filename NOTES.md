@@ -25,6 +25,8 @@ None.
    those in nested tiles, each empty cell as one, and only the piece that's made.
 9. Every ring I'm told to add has the links that it `needs`, and no ring is left out that could have
    stayed: what stays is the largest set of rings in which each has its needs met.
+10. When I get instructions, each link of the piece's tiles meets its ring somewhere, or I'm warned of
+    it, and never both. That's judged on the whole piece, before any ring is left out.
 
 ## Other rules
 - A matching ring is one of the name that the link asks for. The tile next door needn't state the link
@@ -58,6 +60,11 @@ None.
 - A ring that's too tight is reported once, at the copy whose two thickest wires add up to most, and
   after its message for being overfull, if it has one. The thicker wire is named first. Ties between
   copies or wires go to the first in reading order.
+- A warning says whether the link's copies all cross the outer border, all point into an empty cell,
+  or do some of each. A word that's written twice gets two. A link whose rings are left out gets none,
+  so long as it met its ring.
+- A run that's refused for its `--rows` has no warnings either. If the warnings can't be written, the
+  instructions still are.
 - Messages for overfull and too tight name only rings that stay.
 - The heading has a third line, with the number of rings left out, only if there are any.
 - With `--rows`, the heading ends with a line for those rows. Its row numbers have no commas, as in

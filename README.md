@@ -107,10 +107,23 @@ edges like any others. Tiles in one row have to be equally high, and rows equall
 and `--height`. So hems and clasps can stay as they are while the middle grows, as in
 [examples/bracelet.maille](examples/bracelet.maille).
 
+**Links that are never made.** Each word after the colon of a `link` line gets one warning if its tile
+is in the piece, and every copy of it crosses the outer border or points into an empty cell:
+
+    $ sed '18s/east.s2/southeast.s2/' examples/bracelet.maille | maille - --width 30 > list
+    <stdin>:18:23: warning: this link is never made, since every copy of it crosses the outer border
+      18 |   link g1 g2: east.s1 southeast.s2
+         |                       ^^^^^^^^^^^^
+
+You may have meant it, so the instructions follow and the exit code is 0. Warnings go to standard
+error, in the chart's order. They're judged on the whole piece before any ring is left out, so `--rows`
+and `--map` get the same ones. A run that's refused has none. A link that's made even once gets no
+warning, so one that points the wrong way can still go unnoticed.
+
 **Before you publish a chart,** try a sample with at least three repeats each way. Links and fit are
-checked only at the size that's asked for. A misspelled `south.aa` passes in a piece that's one row
-high, or that has only empty cells south of that tile, and a ring may only be overfull or too tight
-once it has all its neighbors.
+checked only at the size that's asked for. A misspelled `south.aa` only gets a warning in a piece
+that's one row high, or that has only empty cells south of that tile, and a ring may only be overfull
+or too tight once it has all its neighbors.
 
 A chart says which rings are linked, and not how they lie. Folds, leans and handedness, as in
 Byzantine, are left to the author's own notes.

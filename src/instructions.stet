@@ -5,7 +5,8 @@ import ./clearance
 import ./fabric { Fabric, counts_links, counts_sizes }
 import ./layout
 import ./links { Links }
-import ./mistakes { Mistake }
+import ./mistakes { Mistake, Warning }
+import ./never_made
 import ./overfill
 import ./shapes
 import ./trim
@@ -20,6 +21,7 @@ pub type Instructions {
   pub readonly stays: List<Bool>,  // False for each ring that's left out.
   pub readonly links: Links,
   pub readonly steps: List<Step>,
+  pub readonly warnings: List<Warning>,
 }
   claim @fabric.rings.size + @fabric.empty_cell_count() <= 5_000_000
   claim @steps.size > 0
@@ -110,8 +112,9 @@ pub fn work_out(chart: Chart, piece: Piece, choice: layout.Choice) -> Instructio
 
   if not stays.has(true) { fail Refusal { mistakes: [no_rings(piece, fabric)] } }
 
+  warnings = never_made.warnings(fabric)
   steps = assembly.plan(links, stays)
-  Instructions { name: piece.name.text, fabric, stays, links, steps }
+  Instructions { name: piece.name.text, fabric, stays, links, steps, warnings }
 }
 
 fn no_rings(piece: Piece, fabric: Fabric) -> Mistake {

@@ -5,7 +5,7 @@ import system
 import ./chart { Chart, Piece, Repeats }
 import ./instructions { Refusal }
 import ./layout
-import ./mistakes { Mistake, Span }
+import ./mistakes { Mistake, Span, Warning }
 import ./parse
 import ./report
 import ./section { PastLastRow, Rows, Section }
@@ -43,7 +43,7 @@ fn choose_piece(chart: Chart, name: Text?) -> read Piece {
   fail UnknownPiece { message: "the chart has no piece named `{wanted}`, only: {names}" }
 }
 
-fn convert(lines: [Str], options: Options) {
+fn convert(file_name: Str, lines: [Str], options: Options) {
   chart = parse.parse(lines)
   if chart.pieces.is_empty() {
     at = Span { line: lines.size - 1, start: 0, end: 0 }
@@ -55,11 +55,17 @@ fn convert(lines: [Str], options: Options) {
   made = instructions.work_out(chart, piece, choice)
   view: report.View = if options.map { :map } else { :assembly }
   if options.rows is some(rows) {
-    tonight = Section(made, rows)
+    tonight = Section(made, rows)  // This may still refuse the run, so the warnings wait for it.
+    warn(tonight.whole.warnings, file_name, lines)
     io.with_stdout(add => report.write_section(tonight, view, add))
   } else {
+    warn(made.warnings, file_name, lines)
     io.with_stdout(add => report.write(made, view, add))
   }
+}
+
+fn warn(warnings: [Warning], file_name: Str, lines: [Str]) {
+  for warning in warnings { io.print_error(warning.render(file_name, lines)) }
 }
 
 fn refuse(found: [Mistake], file_name: Str, lines: [Str]) -> u8 {
@@ -81,7 +87,7 @@ fn main() -> u8 {
   text = bytes.utf8_lossy()
   lines = parse.split_lines(text)
   file_name = if options.chart.file() is some(file) { file.text() } else { "<stdin>" }
-  convert(lines, options) catch e {
+  convert(file_name, lines, options) catch e {
     return match e {
       Mistake(mistake) => refuse([mistake], file_name, lines)
       Refusal(refusal) => refuse(refusal.mistakes, file_name, lines)

@@ -382,6 +382,19 @@ fn european_with(rows: Str) -> List<u8> {
   european.replace("row*height pair*width\nend", "{rows}\nend")
 }
 
+// What such a piece prints on standard error, if it has nothing to the south of any `pair`.
+fn southward_warnings(reason: Str) -> Text {
+  """
+    <stdin>:9:20: warning: this link is never made, since every copy of it {reason}
+      9 |   link b: a east.a south.a southeast.a
+        |                    ^^^^^^^
+    <stdin>:9:28: warning: this link is never made, since every copy of it {reason}
+      9 |   link b: a east.a south.a southeast.a
+        |                            ^^^^^^^^^^^
+
+    """
+}
+
 test "empty cells count in the heading and in labels" with scenarios {
   stdout = """
     sheet: 2 rows by 3 columns, flat
@@ -400,7 +413,7 @@ test "empty cells count in the heading and in labels" with scenarios {
     """
   with_tool(() => {
     expect run_command("-", input: european_with("row .*3\nrow . pair*2"))
-      == CommandResult { stdout }
+      == CommandResult { stdout, stderr: southward_warnings("crosses the outer border") }
   })
 }
 
@@ -813,8 +826,9 @@ test "rows with no rings are no mistake" with scenarios {
     Assembly
 
     """
+  stderr = southward_warnings("crosses the outer border or points into an empty cell")
   with_tool(() => {
-    expect run_command("- --rows 2-2", input: chart) == CommandResult { stdout }
+    expect run_command("- --rows 2-2", input: chart) == CommandResult { stdout, stderr }
   })
 }
 

@@ -10,6 +10,9 @@ pub data Note { at: Span, message: Text }
 
 pub data Mistake { at: Span, message: Text, notes: List<Note> = [] }
 
+// Something that the author may have meant, and so doesn't stop the instructions.
+pub data Warning { at: Span, message: Text }
+
 // How much of a long line is quoted on each side of the place.
 const context_bytes = 100
 
@@ -21,6 +24,10 @@ pub fn Mistake.render(self, file_name: Str, lines: [Str]) -> Text {
   }
 
   parts.join("\n")
+}
+
+pub fn Warning.render(self, file_name: Str, lines: [Str]) -> Text {
+  point_at(file_name, lines, @at, "warning: {@message}")
 }
 
 fn point_at(file_name: Str, lines: [Str], at: Span, message: Str) -> Text {

@@ -28,6 +28,12 @@ expect_exit 1 "$PROGRAM" tight.maille --width 2 --height 2
 expect_text err 'tight.maille:8:10: error: r1c1.b is overfull'
 test ! -s out
 
+# Where both streams go to one place, a warning comes before the instructions.
+sed 's/g2: east.s1 east.s2/g2: east.s1 southeast.s2/' "$examples/bracelet.maille" > slip.maille
+expect_exit 0 sh -c '"$0" slip.maille --width 30 2>&1' "$PROGRAM"
+head -n 1 out | grep -q '^slip.maille:18:23: warning: .*never made'
+test "$(sed -n 5p out)" = '124 rings and 184 links'
+
 expect_exit 2 "$PROGRAM" missing
 expect_text err 'no such file or folder'
 
@@ -43,4 +49,8 @@ expect_text out usage
 if [ -w /dev/full ]; then
   expect_exit 3 sh -c '"$0" "$1" --width 2 --height 2 > /dev/full' "$PROGRAM" "$examples/european.maille"
   expect_text err 'the output is incomplete'
+
+  # A warning that can't be written doesn't cost the list.
+  expect_exit 0 sh -c '"$0" slip.maille --width 30 2> /dev/full' "$PROGRAM"
+  expect_text out '124. r1c32.s2'
 fi
