@@ -1207,6 +1207,37 @@ test "so do the evenings of the first 300 plain and shaped charts" with scenario
   })
 }
 
+// Switches from the whole list to each range of rows and back, unless the range's list says not to.
+fn try_switching(sample: Sample) {
+  if model.outcome_of(sample) is :refused(_) { return }
+  chart = sample.lines.join("\n")
+  whole = model.steps_in(run_command(sample.arguments(), input: chart).stdout)
+  height = model.height_of(sample)
+  for first in 1..=height {
+    for last in first..=height {
+      printed = run_command("{sample.arguments()} --rows {first}-{last}", input: chart).stdout
+      steps = model.steps_in(printed)
+      if steps.is_empty() or printed.contains(model.other_order) { continue }
+
+      // The whole list has the same steps, and has woven just the rows above by then.
+      before = (steps[0].cut('.').0.to_int() else panic("a step has a number")) - 1
+      expect whole[before..before + steps.size] == steps
+      for at, step in whole { expect (at < before) == (model.row_in(step) < first) }
+    }
+  }
+}
+
+test "I can switch lists by step number, unless I'm told not to" (seed: u64) with scenarios {
+  with_tool(() => try_switching(random_sample(seed, is_shaped: each(false, true))))
+}
+
+test "so I can in the first 300 plain and shaped charts" with scenarios {
+  is_shaped = each(false, true)
+  with_tool(() => {
+    for seed in 0..300 { try_switching(random_sample(u64(seed), is_shaped)) }
+  })
+}
+
 // Repeats each row of a random piece until it has too many rings, whatever else is wrong with it.
 test "too many rings come after a piece's shape, and before its other mistakes" (seed: u64)
     with scenarios {

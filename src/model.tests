@@ -325,13 +325,35 @@ fn totals(sample: Sample, used: [Text]) -> Text {
 
 pub fn height_of(sample: Sample) -> Int { picture_of(sample).size }
 
+pub const other_order =
+  "The whole list goes in another order, so don't switch lists by step number."
+
+// Says whether the whole list adds the rings above these rows, then theirs, and then those below.
+fn is_in_step(whole: Str, first: Int, last: Int) -> Bool {
+  steps = steps_in(whole)
+  above = steps.filter(step => row_in(step) < first)
+  within = steps.filter(step => first <= row_in(step) <= last)
+  below = steps.filter(step => row_in(step) > last)
+  steps == above + within + below
+}
+
+// The row of the ring that a step adds.
+pub fn row_in(step: Str) -> Int { row_of(step.words().list()[1]) }
+
+// Reads back the lines of a printed list that are steps, without their padding.
+pub fn steps_in(printed: Str) -> List<Text> {
+  (_, some(list)) = printed.cut_text("Assembly\n") else panic("there's no list")
+  list.trim_prefix("{other_order}\n").lines().map(line => "{line.trim_start()}")
+}
+
 // What `--rows` prints, for a piece that's made with this weave and prints `whole` without it.
 pub fn rows_of(sample: Sample, weave: Weave, whole: Str, first: Int, last: Int) -> Text {
   rings = weave.sizes.keys().filter(ring => first <= row_of(ring) <= last)
   name = if first == last { "row {first}" } else { "rows {first} to {last}" }
+  caution = if rings.is_empty() or is_in_step(whole, first, last) { "" } else { "{other_order}\n" }
   "{whole.cut_text("\n\n").0}\n{name}: {rings.size.with_noun("ring")}\n"
     + "\nRing totals\n{totals(sample, rings.map(ring => weave.sizes[ring]))}"
-    + "\nAssembly\n{list_for(weave, first, last)}"
+    + "\nAssembly\n{caution}{list_for(weave, first, last)}"
 }
 
 // What `--map` prints after `Map`, for these rows of a piece that's made with this weave.
@@ -374,9 +396,9 @@ pub fn follow(printed: Str) -> Weave {
 
 // Adds a list's rings to the work so far. They have to be just those that its totals count out.
 pub fn Weave.carry_on(edit self, printed: Str) {
-  (top, some(list)) = printed.cut_text("Assembly\n") else panic("there's no list")
+  (top, _) = printed.cut_text("Assembly\n")
   var used = List<Text>()
-  for line in list.lines() {
+  for line in steps_in(printed) {
     words = line.words().map(word => "{word.trim_chars(ascii_set("(),"))}")
     ring = words[1]
     expect words[0] == "{@sizes.size + 1}." and not @sizes.has(ring)
