@@ -27,6 +27,8 @@ None.
    stayed: what stays is the largest set of rings in which each has its needs met.
 10. When I get instructions, each link of the piece's tiles meets its ring somewhere, or I'm warned of
     it, and never both. That's judged on the whole piece, before any ring is left out.
+11. When a list for some rows doesn't tell me not to switch lists, its steps are the whole list's steps
+    of the same numbers, with the same rings woven before them.
 
 ## Other rules
 - A matching ring is one of the name that the link asks for. The tile next door needn't state the link

@@ -202,8 +202,17 @@ are drawn. The whole piece is still checked, and which rings are left out doesn'
 
 The list takes it that all the rows above are woven, and none below. So it isn't always a stretch of
 the whole list, where a ring may wait for a lower row so as to have something to go through. Here that
-ring is added with its own row, `to start a separate part`, and the lower row joins it on. If you began
-with the whole list, check that you've finished just the rows above before you switch.
+ring is added with its own row, `to start a separate part`, and the lower row joins it on.
+
+**Switching lists.** A range is *in step* if the whole list adds all the rings of the rows above first,
+then all those of the range, and only then any below. Only rings that stay count. Its steps are then the
+whole list's steps of the same numbers, so you can switch either way by step number. Any other range
+that has steps gets this line straight after `Assembly`:
+
+    The whole list goes in another order, so don't switch lists by step number.
+
+If you see it, keep to the kind of list that you began with. You can still leave the whole list at a
+point where you've woven all the rows above the range, and nothing else.
 
 Rows with no rings get an empty table and list. A range that's malformed, includes 0, runs backward
 or goes past the last row is refused.

@@ -14,7 +14,10 @@ pub fn write<E>(made: Instructions, view: View, add: fn([u8]) fails E) {
   add(heading(made))
   write_totals(made.fabric.chart, made.totals(), add)
   match view {
-    :assembly => write_steps(made.fabric, made.steps, 0, add)
+    :assembly => {
+      add("\nAssembly\n")
+      write_steps(made.fabric, made.steps, 0, add)
+    }
     :map => write_map(made, Rows { first: 1, last: made.fabric.grid.height }, add)
   }
 }
@@ -25,7 +28,14 @@ pub fn write_section<E>(section: Section, view: View, add: fn([u8]) fails E) {
   add("{rows_name(section.rows)}: {section.steps.size.with_noun("ring")}\n")
   write_totals(whole.fabric.chart, section.totals(), add)
   match view {
-    :assembly => write_steps(whole.fabric, section.steps, section.rings_above, add)
+    :assembly => {
+      add("\nAssembly\n")
+      if not section.steps.is_empty() and not section.is_in_step() {
+        add("The whole list goes in another order, so don't switch lists by step number.\n")
+      }
+
+      write_steps(whole.fabric, section.steps, section.rings_above, add)
+    }
     :map => write_map(whole, section.rows, add)
   }
 }
@@ -79,7 +89,6 @@ fn write_totals<E>(chart: Chart, totals: [Int], add: fn([u8]) fails E) {
 }
 
 fn write_steps<E>(fabric: Fabric, steps: [Step], rings_above: Size, add: fn([u8]) fails E) {
-  add("\nAssembly\n")
   number_width = "{rings_above + steps.size}".size
   for at, step in steps {
     number = rings_above + at + 1

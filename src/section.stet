@@ -142,6 +142,20 @@ fn rings_in_rows(whole: Instructions, first_row: Size, last_row: Size) -> List<B
   })
 }
 
+// Says whether the whole list adds the rings of the rows above first, then those of these rows, and
+// only then any below.
+pub fn Section.is_in_step(self) -> Bool {
+  end = @rings_above + @steps.size
+  for at, step in @whole.steps {
+    row = @whole.fabric.row(step.ring)
+    if (at < @rings_above) != (row < @rows.first) or (at < end) != (row <= @rows.last) {
+      return false
+    }
+  }
+
+  true
+}
+
 // Counts the rings of these rows, for each of the chart's sizes.
 pub fn Section.totals(self) -> List<Int> {
   claim result.size == @whole.fabric.chart.sizes.size

@@ -24,6 +24,14 @@ test "the arms of a U are woven apart, until the row that joins them" {
   expect outline(whole, 3, 3) == "after 4: 4[2] 5[4] 6[3, 5], totals [0, 3]"
 }
 
+test "rows are in step only if the whole list keeps them from those above and below" {
+  // The whole list goes through the rows 1, 2, 3, 3, 3, 2, 1, and then 4, 4, 4, 5, 5, 5.
+  whole = whole_of("row*2 down . down;row*3 right*3")
+  (first, last) = (each(1..=5), each(1..=5))
+  if first > last { return }
+  expect Section(whole, Rows { first, last }).is_in_step() == (first is 1 | 4 | 5 and last >= 3)
+}
+
 test "a seam from north to south is closed by the last row" {
   whole = whole_of("row*3 down;join north south")
   expect outline(whole, 1, 1) == "after 0: 0[], totals [1, 0]"
