@@ -5,7 +5,7 @@ import ./clearance
 import ./fabric { Fabric, counts_links, counts_sizes }
 import ./layout
 import ./links { Links }
-import ./mistakes { Mistake, Warning }
+import ./mistakes { Mistake, Span, Warning }
 import ./never_made
 import ./overfill
 import ./shapes
@@ -32,6 +32,11 @@ pub type Instructions {
   // Every link meets its ring, unless it crosses the outer border or points into an empty cell, and
   // no ring is overfull.
   claim @fabric.joins_up() and overfill.has_room(@fabric, @stays)
+
+  // Each link of the piece's tiles meets its ring somewhere, or I'm warned of it, and never both.
+  claim every word: Span {
+    @warnings.any(warning => warning.at == word) == never_made.is_never_made(@fabric, word)
+  }
 
   // No ring has to go around a wire, or two wires, that it's too small for.
   claim clearance.lets_wires_through(@fabric, @stays)
