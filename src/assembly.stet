@@ -1,6 +1,8 @@
 // Chooses the order in which the rings are added, and what each one goes through.
 import ./links { Links }
 
+part proofs/assembly
+
 pub data Step { ring: Size, through: List<Size> }
 
 pub spec fn times_linked(steps: [Step], a: Size, b: Size) -> Int {
@@ -41,6 +43,42 @@ pub spec fn is_stuck(links: Links, is_there: [Bool], is_wanted: [Bool], added: [
   }
 }
 
+// Says whether `ring` goes before all that are still to be added. Those that go through the work so
+// far come first, and otherwise it's by reading order.
+pub spec fn is_next(
+  links: Links,
+  is_there: [Bool],
+  is_wanted: [Bool],
+  added: [Size],
+  ring: Size,
+) -> Bool {
+  every other, wanted in is_wanted {
+    if wanted and not added.has(other) {
+      if touches(links, is_there, added, other) {
+        touches(links, is_there, added, ring) and ring <= other
+      } else {
+        touches(links, is_there, added, ring) or ring <= other
+      }
+    }
+  }
+}
+
+// Says whether a step goes through all its ring's partners in the work so far, in reading order.
+pub spec fn goes_through_all(links: Links, is_there: [Bool], added: [Size], step: Step) -> Bool {
+  step.through.strictly_sorted((a, b) => a < b) and every other: Size {
+    step.through.has(other)
+      == (links.joins(step.ring, other) and (is_there.get(other) == true or added.has(other)))
+  }
+}
+
+// These two rules leave no choice at any step.
+pub spec fn is_in_order(links: Links, is_there: [Bool], is_wanted: [Bool], steps: [Step]) -> Bool {
+  every at, step in steps {
+    is_next(links, is_there, is_wanted, steps.map(each => each.ring)[..at], step.ring)
+      and goes_through_all(links, is_there, steps.map(each => each.ring)[..at], step)
+  }
+}
+
 // Says whether `stays` covers every ring, and those that are left out have no links.
 pub spec fn is_trimmed(links: Links, stays: [Bool]) -> Bool {
   stays.size == links.partners.size and every others in links.partners {
@@ -68,6 +106,8 @@ pub fn plan(links: Links, stays: [Bool]) -> List<Step> {
   claim every at, step in result {
     if step.through.is_empty() { is_finished(links, result.map(each => each.ring)[..at]) }
   }
+
+  claim is_in_order(links, List.filled(stays.size, false), stays, result)
 
   plan_after(links, List.filled(stays.size, false), stays)
 }
@@ -105,6 +145,8 @@ pub fn plan_after(links: Links, is_there: [Bool], is_wanted: [Bool]) -> List<Ste
     }
   }
 
+  claim is_in_order(links, is_there, is_wanted, result)
+
   order = choose_order(links, is_there, is_wanted)
   var steps = List<Step>(), is_added = copy is_there
   for at, ring in order {
@@ -125,6 +167,8 @@ pub fn plan_after(links: Links, is_there: [Bool], is_wanted: [Bool]) -> List<Ste
       if step.through.is_empty() { not touches(links, is_there, order[..done], order[done]) }
     }
 
+    invariant every done, step in steps { goes_through_all(links, is_there, order[..done], step) }
+
     // A ring is in the order only once, so it hasn't been added yet.
     prove order.count_of(ring) == order[..at].count_of(ring) + order[at..].count_of(ring)
     prove not is_added[ring]
@@ -141,11 +185,20 @@ pub fn plan_after(links: Links, is_there: [Bool], is_wanted: [Bool]) -> List<Ste
 
 fn already_there(links: Links, ring: Size, is_added: [Bool]) -> List<Size> {
   require is_added.size == links.partners.size
+  claim result.strictly_sorted((a, b) => a < b)
   claim every other: Size {
     result.count_of(other) == Int(links.joins(ring, other) and is_added[other])
   }
 
-  links.partners[ring].filter(other => is_added[other]).sorted()
+  through = links.partners[ring].filter(other => is_added[other]).sorted()
+  prove every at in 1..through.size { through[at - 1] < through[at] } by {
+    other = through[at]
+    prove through.count_of(other) == through[..at].count_of(other) + through[at..].count_of(other)
+    prove through[at..].count_of(other) >= 1
+    prove not through[..at].has(other)
+  }
+
+  through
 }
 
 // Always adds the first wanted ring, in reading order, that goes through the work so far. So the
@@ -160,8 +213,11 @@ fn choose_order(links: Links, is_there: [Bool], is_wanted: [Bool]) -> List<Size>
       or is_stuck(links, is_there, is_wanted, result[..at])
   }
 
+  claim every at, ring in result { is_next(links, is_there, is_wanted, result[..at], ring) }
+
   var order = List<Size>(), is_waiting = copy is_wanted, within_reach = Heap<Size>()
   for ring, there in is_there {
+    invariant is_heap(within_reach.items(), (a, b) => a < b)
     invariant every each: Size {
       within_reach.items().has(each)
         == (is_wanted.get(each) == true
@@ -174,13 +230,18 @@ fn choose_order(links: Links, is_there: [Bool], is_wanted: [Bool]) -> List<Size>
   for start in 0..links.partners.size {
     invariant every each in 0..start { not is_waiting[each] }
     invariant is_on_course(links, is_there, is_wanted, order, is_waiting, within_reach.items())
+    invariant is_heap(within_reach.items(), (a, b) => a < b)
+    invariant every at, ring in order { is_next(links, is_there, is_wanted, order[..at], ring) }
 
     while is_waiting[start] {
       invariant every each in 0..start { not is_waiting[each] }
       invariant is_on_course(links, is_there, is_wanted, order, is_waiting, within_reach.items())
+      invariant is_heap(within_reach.items(), (a, b) => a < b)
+      invariant every at, each in order { is_next(links, is_there, is_wanted, order[..at], each) }
 
       ring = within_reach.pop((a, b) => a < b) else start
       if not is_waiting[ring] { continue }
+      prove is_next(links, is_there, is_wanted, order, ring)
       is_waiting[ring] = false
       order.push(ring)
       reach_from(links, ring, is_waiting, edit within_reach)
@@ -220,6 +281,10 @@ spec fn is_on_course(
 
 fn reach_from(links: Links, ring: Size, is_waiting: [Bool], edit within_reach: Heap<Size>) {
   require is_waiting.size == links.partners.size
+  claim if is_heap((old within_reach).items(), (a, b) => a < b) {
+    is_heap(within_reach.items(), (a, b) => a < b)
+  }
+
   claim every other: Size {
     within_reach.items().has(other)
       == ((old within_reach).items().has(other) or (links.joins(ring, other) and is_waiting[other]))

@@ -60,6 +60,9 @@ pub type Instructions {
     every other in step.through { @steps[..at].any(earlier => earlier.ring == other) }
   }
 
+  // It takes the rings in reading order wherever it can.
+  claim assembly.is_in_order(@links, List.filled(@stays.size, false), @stays, @steps)
+
 pub data Refusal { mistakes: List<Mistake> }
 
 // Links and girth are judged on all the rings, and fit on those that stay.

@@ -2,6 +2,8 @@
 import ./assembly { Step }
 import ./instructions { Instructions }
 
+part proofs/section
+
 // Rows count from 1, as in labels, and both ends are included.
 pub data Rows { first: Size, last: Size } where 1 <= first <= last
 
@@ -61,6 +63,25 @@ pub type Section {
         or @steps[..at].any(earlier => earlier.ring == other)
     }
   }
+
+  // If the rows are in step, I can switch lists by step number: these are the whole list's steps of
+  // the same numbers.
+  claim if keeps_step(@whole, @rows, @rings_above, @steps.size) {
+    is_stretch_of(@whole.steps, @rings_above, @steps)
+  }
+
+// Says whether the whole list's first `above` steps are just those for the rows above, and its next
+// `within` just those for these rows.
+spec fn keeps_step(whole: Instructions, rows: Rows, above: Int, within: Int) -> Bool {
+  every at, step in whole.steps {
+    (at < above) == (whole.fabric.row(step.ring) < rows.first)
+      and (at < above + within) == (whole.fabric.row(step.ring) <= rows.last)
+  }
+}
+
+spec fn is_stretch_of(whole: [Step], start: Size, steps: [Step]) -> Bool {
+  start + steps.size <= whole.size and every at, step in steps { step == whole[start + at] }
+}
 
 // Where I break off for the night makes no difference: two evenings, one below the other, add the
 // rings and make the links that one long evening would, and no step's number is skipped or
@@ -127,7 +148,9 @@ pub fn Section.new(take whole: Instructions, rows: Rows) -> Section {
   is_above = rings_in_rows(whole, 1, rows.first - 1)
   is_wanted = rings_in_rows(whole, rows.first, rows.last)
   steps = assembly.plan_after(whole.links, is_above, is_wanted)
-  Section { whole, rows, rings_above: is_above.count(above => above), steps }
+  rings_above = is_above.count(above => above)
+  proof follows_whole_list(whole, rows, is_above, is_wanted, steps, rings_above)
+  Section { whole, rows, rings_above, steps }
 }
 
 // Says of each ring whether it stays and is in one of these rows.
@@ -145,6 +168,16 @@ fn rings_in_rows(whole: Instructions, first_row: Size, last_row: Size) -> List<B
 // Says whether the whole list adds the rings of the rows above first, then those of these rows, and
 // only then any below.
 pub fn Section.is_in_step(self) -> Bool {
+  claim result == keeps_step(@whole, @rows, @rings_above, @steps.size)
+
+  // Switching lists then finds the same rings woven, and goes on with the same steps.
+  claim if result {
+    is_stretch_of(@whole.steps, @rings_above, @steps) and every ring in 0..@whole.stays.size {
+      @whole.steps[..@rings_above].any(step => step.ring == ring)
+        == stays_in(@whole, ring, 1, @rows.first - 1)
+    }
+  }
+
   end = @rings_above + @steps.size
   for at, step in @whole.steps {
     row = @whole.fabric.row(step.ring)

@@ -1,0 +1,94 @@
+part of assembly
+
+// If a whole list adds just the rings that are there, and then some that are wanted, a list for the
+// wanted ones has the same first `count` steps from that point.
+pub proof fn lists_agree(
+  links: Links,
+  stays: [Bool],
+  whole: [Step],
+  is_there: [Bool],
+  is_wanted: [Bool],
+  steps: [Step],
+  start: Size,
+  count: Size,
+) {
+  require are_apart(links, is_there, is_wanted), stays.size == is_wanted.size
+  require count <= steps.size, start + steps.size <= whole.size
+  require is_in_order(links, List.filled(stays.size, false), stays, whole)
+  require is_in_order(links, is_there, is_wanted, steps)
+  require every ring: Size {
+    (is_there.get(ring) == true) == whole.map(step => step.ring)[..start].has(ring)
+  }
+
+  require every step in steps {
+    is_wanted.get(step.ring) == true
+      and stays[step.ring]
+      and steps.map(each => each.ring).count_of(step.ring) == 1
+  }
+
+  require every at in start..start + steps.size {
+    is_wanted.get(whole[at].ring) == true
+      and whole.map(step => step.ring).count_of(whole[at].ring) == 1
+  }
+
+  decreases count
+  claim every at in 0..count { steps[at] == whole[start + at] }
+
+  if count > 0 {
+    at = count - 1
+    lists_agree(links, stays, whole, is_there, is_wanted, steps, start, at)
+    nothing = List.filled(stays.size, false)
+    rings = steps.map(step => step.ring)
+    all = whole.map(step => step.ring)
+    prove all[..start + at] == all[..start] + rings[..at]
+    prove rings.count_of(rings[at])
+      == rings[..at].count_of(rings[at]) + rings[at..].count_of(rings[at])
+    prove not rings[..at].has(rings[at])
+    prove all.count_of(all[start + at])
+      == all[..start + at].count_of(all[start + at]) + all[start + at..].count_of(all[start + at])
+    prove not all[..start + at].has(all[start + at])
+    steps_agree(
+      links,
+      nothing,
+      stays,
+      all[..start + at],
+      whole[start + at],
+      is_there,
+      is_wanted,
+      rings[..at],
+      steps[at],
+    )
+  }
+}
+
+// The same work leads to the same step, if each list still has the other's ring to add.
+proof fn steps_agree(
+  links: Links,
+  nothing: [Bool],
+  stays: [Bool],
+  woven: [Size],
+  one: Step,
+  is_there: [Bool],
+  is_wanted: [Bool],
+  added: [Size],
+  other: Step,
+) {
+  require every ring: Size {
+    (nothing.get(ring) == true or woven.has(ring))
+      == (is_there.get(ring) == true or added.has(ring))
+  }
+
+  require is_next(links, nothing, stays, woven, one.ring),
+    goes_through_all(links, nothing, woven, one)
+  require is_next(links, is_there, is_wanted, added, other.ring),
+    goes_through_all(links, is_there, added, other)
+  require stays.get(other.ring) == true, not woven.has(other.ring)
+  require is_wanted.get(one.ring) == true, not added.has(one.ring)
+  claim one == other
+
+  prove touches(links, nothing, woven, one.ring) == touches(links, is_there, added, one.ring)
+  prove touches(links, nothing, woven, other.ring) == touches(links, is_there, added, other.ring)
+  prove one.ring == other.ring
+
+  same_members_sorted(one.through, other.through, (a, b) => a < b)
+}
