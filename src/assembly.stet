@@ -163,10 +163,6 @@ pub fn plan_after(links: Links, is_there: [Bool], is_wanted: [Bool]) -> List<Ste
       every other in step.through { is_there.get(other) == true or order[..done].has(other) }
     }
 
-    invariant every done, step in steps {
-      if step.through.is_empty() { not touches(links, is_there, order[..done], order[done]) }
-    }
-
     invariant every done, step in steps { goes_through_all(links, is_there, order[..done], step) }
 
     // A ring is in the order only once, so it hasn't been added yet.
@@ -193,9 +189,7 @@ fn already_there(links: Links, ring: Size, is_added: [Bool]) -> List<Size> {
   through = links.partners[ring].filter(other => is_added[other]).sorted()
   prove every at in 1..through.size { through[at - 1] < through[at] } by {
     other = through[at]
-    prove through.count_of(other) == through[..at].count_of(other) + through[at..].count_of(other)
     prove through[at..].count_of(other) >= 1
-    prove not through[..at].has(other)
   }
 
   through

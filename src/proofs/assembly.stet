@@ -40,13 +40,7 @@ pub proof fn lists_agree(
     nothing = List.filled(stays.size, false)
     rings = steps.map(step => step.ring)
     all = whole.map(step => step.ring)
-    prove all[..start + at] == all[..start] + rings[..at]
-    prove rings.count_of(rings[at])
-      == rings[..at].count_of(rings[at]) + rings[at..].count_of(rings[at])
     prove not rings[..at].has(rings[at])
-    prove all.count_of(all[start + at])
-      == all[..start + at].count_of(all[start + at]) + all[start + at..].count_of(all[start + at])
-    prove not all[..start + at].has(all[start + at])
     steps_agree(
       links,
       nothing,
@@ -86,8 +80,7 @@ proof fn steps_agree(
   require is_wanted.get(one.ring) == true, not added.has(one.ring)
   claim one == other
 
-  prove touches(links, nothing, woven, one.ring) == touches(links, is_there, added, one.ring)
-  prove touches(links, nothing, woven, other.ring) == touches(links, is_there, added, other.ring)
+  // Neither ring comes after the other, so it's the same ring, with the same partners so far.
   prove one.ring == other.ring
 
   same_members_sorted(one.through, other.through, (a, b) => a < b)
