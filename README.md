@@ -230,6 +230,8 @@ Proved, for any piece that gets instructions:
 - Every link meets a ring of the name that it asks for, in the cell that it points to, unless it
   crosses an edge that isn't joined or points into an empty cell. That includes the links of rings
   that are left out.
+- A word of a `link` line has a warning exactly when it states a link, in one of the piece's tiles, that
+  meets its ring nowhere. That's before any ring is left out, and no word has two.
 - Each ring that stays has the links that it `needs`, to rings that also stay. No ring is left out
   that could have stayed, by itself or together with others.
 - No ring that stays is overfull or too tight, as [Charts](#charts) defines them. That counts its
@@ -242,6 +244,7 @@ Proved, for the whole piece's list and totals:
   already there.
 - It makes each of the chart's links between two rings that stay once, and no other.
 - It only starts a separate part when no ring that's still to be added goes through the work so far.
+- It takes the rings in reading order wherever it can.
 - Each size's total is the number of rings of that size that the list adds. That's also the number in
   the piece's cells, less those that are left out.
 
@@ -257,6 +260,8 @@ Proved, for the list and totals with `--rows`:
 - Where you break off changes no ring or link. Rows 1-10 and then 11-20 add the same rings and make the
   same links as rows 1-20, and all the rows together give those of the whole list. The order of the
   steps may differ.
+- A range is judged to be in step exactly when it is, as [Just some rows](#just-some-rows) defines that.
+  Its steps are then the whole list's steps of the same numbers, with the same rings woven before them.
 
 Proved about refusals:
 - A piece is refused, with at least one mistake, exactly when one of these is so:
@@ -277,14 +282,18 @@ Proved about refusals:
 Only tested, by examples and by comparing the command's output for random charts with a slow model:
 - reading the chart and the command line, including which piece is picked, which size or tile a name
   stands for, that only `.` makes a cell with no rings, and which way each direction points
+- that the warnings are printed, in the chart's order and with the right reason, and never in a run
+  that's refused
+- that the line about switching lists is printed for just the ranges that have steps and aren't in step
 - the printed text: the rings' labels, the list and its numbers, the table of totals, the map's rows,
   characters and their places, and the heading's counts of links and separate parts
 - that `--map` refuses just what's refused without it, and `--rows` reports the same mistakes
-- that the list takes the rings in reading order wherever it can
+- that the list for some rows takes the rings in reading order wherever it can
 - which mistakes are reported, in what order, the rings that they name and the places that they
   point at
 - that the program doesn't crash or hang, and stays quick when the longest strip unravels
 
 The wording of the messages, mistakes in the notation or in a range of rows, and the message for needing
-too much, are tested by examples alone. That the parser gives a tile no name twice, and no link from a
-ring to itself, is checked again on every run.
+too much, are tested by examples alone. So are `link` lines with several rings on either side of the
+colon, and that warnings come before the instructions. That the parser gives a tile no name twice, and
+no link from a ring to itself, is checked again on every run.
