@@ -99,6 +99,8 @@ pub proof fn evenings_add_up(upper: Section, lower: Section, both: Section) {
     assembly.times_linked(upper.steps, a, b) + assembly.times_linked(lower.steps, a, b)
       == assembly.times_linked(both.steps, a, b)
   }
+
+  counts_rows(both.whole, upper.rows, both.whole.stays.size)
 }
 
 // And when I've done all the rows, I have the whole piece.

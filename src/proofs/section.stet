@@ -45,3 +45,13 @@ proof fn counts_fit(one: [Bool], other: [Bool], both: [Bool], end: Size) {
 
   if end > 0 { counts_fit(one, other, both, end - 1) }
 }
+
+// The rings down to a range's last row are those above it and those in it.
+proof fn counts_rows(whole: Instructions, rows: Rows, end: Size) {
+  decreases end
+  claim range_list(0, end).count(ring => stays_in(whole, ring, 1, rows.last))
+    == range_list(0, end).count(ring => stays_in(whole, ring, 1, rows.first - 1))
+      + range_list(0, end).count(ring => stays_in(whole, ring, rows.first, rows.last))
+
+  if end > 0 { counts_rows(whole, rows, end - 1) }
+}
