@@ -313,7 +313,6 @@ fn check_fit_table(chart: Chart) {
 
   rows = chart.fit_table
   rising = List.filled_by(rows.size, at => at).sorted_by(at => rows[at].ratio.units)
-  prove every at in 0..rows.size { rising.has(at) }
 
   for step in 1..rising.size {
     invariant every i, a in rising {

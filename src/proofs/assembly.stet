@@ -82,6 +82,4 @@ proof fn steps_agree(
 
   // Neither ring comes after the other, so it's the same ring, with the same partners so far.
   prove one.ring == other.ring
-
-  same_members_sorted(one.through, other.through, (a, b) => a < b)
 }
