@@ -2,34 +2,31 @@
 import random
 import unicode
 import server/scenarios { CommandResult, run_command, start_command }
+import ./command/charts {
+  bracelet, chains, clasped_chain, earring, european, european_with, japanese, small_sheet,
+  southward_warnings,
+}
 import ./model
 import ./random_charts { Sample, mixed_wire_sample, random_sample, shaped_sample }
 
-const european: [u8] = embed "../examples/european.maille"
-
-fn with_tool(scene: fn()) {
+// The simulated machine has one file, `european`.
+pub fn with_tool(scene: fn()) {
   scenarios.run(main, autostart: false, files: [("european", european)], scene)
 }
 
-const small_sheet = """
-  sheet: 2 rows by 2 columns, flat
-  8 rings and 9 links
+pub fn is_refused(ran: CommandResult, reason: Str) -> Bool {
+  ran.exit_code == 1 and ran.stdout == "" and ran.stderr.contains(reason)
+}
 
-  Ring totals
-  size   wire  inner  ratio  rings
-  steel   1.2    4.8   4.00      8
+// The heading's line that counts rings and links.
+pub fn counts(arguments: Str, chart: [u8]) -> Text {
+  "{run_command("- {arguments}", input: chart).stdout.lines()[1]}"
+}
 
-  Assembly
-  1. r1c1.a (steel) to start
-  2. r1c1.b (steel) through r1c1.a
-  3. r1c2.a (steel) through r1c1.b
-  4. r1c2.b (steel) through r1c2.a
-  5. r2c1.a (steel) through r1c1.b
-  6. r2c1.b (steel) through r2c1.a
-  7. r2c2.a (steel) through r1c1.b, r1c2.b, r2c1.b
-  8. r2c2.b (steel) through r2c2.a
-
-  """
+// The list or the map, with its title.
+pub fn after_totals(arguments: Str, chart: [u8]) -> Text {
+  "{run_command("- {arguments}", input: chart).stdout.split_text("\n\n").list()[2]}"
+}
 
 test "a sheet of European 4-in-1" with scenarios {
   with_tool(() => {
@@ -68,24 +65,6 @@ test "a link after a comment and a lone CR isn't dropped" with scenarios {
       == CommandResult { exit_code: 1, stderr }
   })
 }
-
-const chains = """
-  ratio 2 holds 1
-  size thin wire 1 inner 2
-  tile t
-    ring a: thin
-    link a: east.a
-  end
-  tile u
-    ring b: thin
-  end
-  piece apart
-    row u t t
-  end
-  piece broken
-    row t*width u
-  end
-  """
 
 test "the first piece is made, and it says so if that falls apart" with scenarios {
   with_tool(() => {
@@ -173,30 +152,19 @@ test "a reader that goes away ends the tool with 141" with scenarios {
   })
 }
 
-const bracelet: [u8] = embed "../examples/bracelet.maille"
-const japanese: [u8] = embed "../examples/japanese.maille"
-
-fn counts(chart: [u8], arguments: Str) -> Text {
-  "{run_command("- {arguments}", input: chart).stdout.lines()[1]}"
-}
-
 test "the examples have the rings and links that a count by hand gives" with scenarios {
   with_tool(() => {
-    expect counts(bracelet, "--width 10") == "44 rings and 84 links"
-    expect counts(bracelet, "--piece bangle --width 10") == "40 rings and 80 links"
-    expect counts(japanese, "--width 2 --height 2") == "40 rings and 48 links"
-    expect counts(japanese, "--width 5 --height 5") == "280 rings and 360 links"
-    expect counts(japanese, "--piece cuff") == "408 rings and 528 links"
+    expect counts("--width 10", bracelet) == "44 rings and 84 links"
+    expect counts("--piece bangle --width 10", bracelet) == "40 rings and 80 links"
+    expect counts("--width 2 --height 2", japanese) == "40 rings and 48 links"
+    expect counts("--width 5 --height 5", japanese) == "280 rings and 360 links"
+    expect counts("--piece cuff", japanese) == "408 rings and 528 links"
 
     ragged = japanese.replace(" needs 2", "")
-    expect counts(ragged, "--width 2 --height 2") == "48 rings and 56 links"
-    expect counts(ragged, "--width 5 --height 5") == "300 rings and 380 links"
-    expect counts(ragged, "--piece cuff") == "432 rings and 552 links"
+    expect counts("--width 2 --height 2", ragged) == "48 rings and 56 links"
+    expect counts("--width 5 --height 5", ragged) == "300 rings and 380 links"
+    expect counts("--piece cuff", ragged) == "432 rings and 552 links"
   })
-}
-
-fn is_refused(ran: CommandResult, reason: Str) -> Bool {
-  ran.exit_code == 1 and ran.stdout == "" and ran.stderr.contains(reason)
 }
 
 test "a small ring can't go around two large ones that are too thick for it" with scenarios {
@@ -377,24 +345,6 @@ test "one ring over the limit is refused, counting those in nested tiles" with s
   })
 }
 
-// The European example with other rows for its first piece, whose name is at 12:7.
-fn european_with(rows: Str) -> List<u8> {
-  european.replace("row*height pair*width\nend", "{rows}\nend")
-}
-
-// What such a piece prints on standard error, if it has nothing to the south of any `pair`.
-fn southward_warnings(reason: Str) -> Text {
-  """
-    <stdin>:9:20: warning: this link is never made, since every copy of it {reason}
-      9 |   link b: a east.a south.a southeast.a
-        |                    ^^^^^^^
-    <stdin>:9:28: warning: this link is never made, since every copy of it {reason}
-      9 |   link b: a east.a south.a southeast.a
-        |                            ^^^^^^^^^^^
-
-    """
-}
-
 test "empty cells count in the heading and in labels" with scenarios {
   stdout = """
     sheet: 2 rows by 3 columns, flat
@@ -429,8 +379,6 @@ test "a piece of empty cells alone is refused" with scenarios {
       == CommandResult { exit_code: 1, stderr }
   })
 }
-
-const earring: [u8] = embed "../examples/earring.maille"
 
 test "rings with too few links are left out of the list, the totals and the counts" with scenarios {
   stdout = """
@@ -522,25 +470,6 @@ test "only rings that stay can make a ring overfull or too tight, or be named fo
         + "r1c2.down\n",
     )
   })
-}
-
-// A chain whose units each need both of their neighbors.
-fn clasped_chain(row: Str) -> Text {
-  """
-    ratio 2.5 holds 2
-    size steel wire 1 inner 3.5
-    tile clasp
-      ring a: steel
-      link a: east.a
-    end
-    tile unit
-      ring a: steel needs 2
-      link a: east.a
-    end
-    piece chain
-      row {row}
-    end
-    """
 }
 
 test "a long strip unravels to its clasp" with scenarios {
@@ -830,10 +759,6 @@ test "rows with no rings are no mistake" with scenarios {
   with_tool(() => {
     expect run_command("- --rows 2-2", input: chart) == CommandResult { stdout, stderr }
   })
-}
-
-fn after_totals(arguments: Str, chart: [u8]) -> Text {
-  "{run_command("- {arguments}", input: chart).stdout.split_text("\n\n").list()[2]}"
 }
 
 test "only step 1 says a bare `to start`" with scenarios {
