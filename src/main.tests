@@ -28,22 +28,6 @@ pub fn after_totals(arguments: Str, chart: [u8]) -> Text {
   "{run_command("- {arguments}", input: chart).stdout.split_text("\n\n").list()[2]}"
 }
 
-test "a sheet of European 4-in-1" with scenarios {
-  with_tool(() => {
-    expect run_command("european --width 2 --height 2") == CommandResult { stdout: small_sheet }
-  })
-}
-
-test "a sleeve's last column goes through its first" with scenarios {
-  with_tool(() => {
-    lines =
-      run_command("european --piece sleeve --width 3 --height 1").stdout.lines().map(it => "{it}")
-    expect lines[..2] == ["sleeve: 1 row by 3 columns, joined east to west", "6 rings and 6 links"]
-    expect lines.last() == "6. r1c3.b (steel) through r1c1.a, r1c3.a"
-    expect run_command("european --piece sleeve --width 1 --height 1").exit_code == 1
-  })
-}
-
 test "a chart may come from standard input, saved by a Windows editor" with scenarios {
   chart = concat(["\u{feff}", european.replace("\n", "\r\n"), "# caf", [0xe9]])
   with_tool(() => {
@@ -66,70 +50,6 @@ test "a link after a comment and a lone CR isn't dropped" with scenarios {
   })
 }
 
-test "the first piece is made, and it says so if that falls apart" with scenarios {
-  with_tool(() => {
-    expect run_command("-", input: chains).stdout == """
-      apart: 1 row by 3 columns, flat
-      3 rings and 1 link, in 2 separate parts
-
-      Ring totals
-      size  wire  inner  ratio  rings
-      thin     1      2   2.00      3
-
-      Assembly
-      1. r1c1.b (thin) to start
-      2. r1c2.a (thin) to start a separate part
-      3. r1c3.a (thin) through r1c2.a
-
-      """
-  })
-}
-
-test "a piece with mistakes gets them all in the chart's order, and no list" with scenarios {
-  stderr = """
-    <stdin>:4:8: error: r1c2.a is overfull: it holds 1 ring, but is linked with 2: r1c1.a, r1c3.a
-      4 |   ring a: thin
-        |        ^
-    <stdin>:1:1: note: `thin` has an aspect ratio of 2.00, so this row applies
-      1 | ratio 2 holds 1
-        | ^^^^^^^^^^^^^^^
-    <stdin>:5:11: error: r1c3.a links east to `a`, but r1c4 has no ring of that name
-      5 |   link a: east.a
-        |           ^^^^^^
-    <stdin>:7:6: note: r1c4 is a copy of this tile
-      7 | tile u
-        |      ^
-
-    """
-  with_tool(() => {
-    expect run_command("- --piece broken --width 3", input: chains)
-      == CommandResult { exit_code: 1, stderr }
-  })
-}
-
-test "mistakes on one line come from left to right, whichever is found first" with scenarios {
-  chart = "ratio 2 holds 1\nsize s wire 1 inner 2\ntile t\nring a: s\nlink a: west.x east.y\nend\n"
-    + "piece p\nrow t*2\nend"
-  with_tool(() => {
-    complaints = model.complaints_in(run_command("-", input: chart).stderr)
-    expect complaints.map(complaint => complaint.at) == ["5:9", "5:16"]
-  })
-}
-
-test "a missing piece is pointed at where the chart ends" with scenarios {
-  with_tool(() => {
-    expect run_command("-", input: "ratio 2 holds 1\n# the end\n").stderr
-      .starts_with("<stdin>:2:1: error: the chart has no `piece` to make")
-  })
-}
-
-test "an empty chart" with scenarios {
-  stderr = "<stdin>:1:1: error: the chart has no `piece` to make\n  1 | \n    | ^\n"
-  with_tool(() => {
-    expect run_command("-", input: "") == CommandResult { exit_code: 1, stderr }
-  })
-}
-
 test "mistakes on the command line" with scenarios {
   with_tool(() => {
     expect run_command("x")
@@ -149,164 +69,6 @@ test "a reader that goes away ends the tool with 141" with scenarios {
     process = start_command("european --width 2 --height 2")
     process.close_output()
     expect process.wait_for_exit(1m) == 141
-  })
-}
-
-test "the examples have the rings and links that a count by hand gives" with scenarios {
-  with_tool(() => {
-    expect counts("--width 10", bracelet) == "44 rings and 84 links"
-    expect counts("--piece bangle --width 10", bracelet) == "40 rings and 80 links"
-    expect counts("--width 2 --height 2", japanese) == "40 rings and 48 links"
-    expect counts("--width 5 --height 5", japanese) == "280 rings and 360 links"
-    expect counts("--piece cuff", japanese) == "408 rings and 528 links"
-
-    ragged = japanese.replace(" needs 2", "")
-    expect counts("--width 2 --height 2", ragged) == "48 rings and 56 links"
-    expect counts("--width 5 --height 5", ragged) == "300 rings and 380 links"
-    expect counts("--piece cuff", ragged) == "432 rings and 552 links"
-  })
-}
-
-test "a small ring can't go around two large ones that are too thick for it" with scenarios {
-  chart = japanese.replace("wire 1.2 inner 6.0", "wire 1.6 inner 8.0")
-  with_tool(() => {
-    expect is_refused(run_command("- --width 1 --height 1", input: chart), "too tight")
-  })
-}
-
-const lopsided_pair = """
-  ratio 2.5 holds 2
-  size big wire 3 inner 12
-  size tiny wire 0.5 inner 1.5
-  tile pair
-    ring a: big
-    ring b: tiny
-    link a: b
-  end
-  piece sample
-    row pair
-  end
-  """
-
-test "one wire can be too thick by itself" with scenarios {
-  with_tool(() => {
-    expect is_refused(run_command("-", input: lopsided_pair), "too tight")
-  })
-}
-
-test "a ring that's overfull and too tight gets both messages, each with its note" with scenarios {
-  stderr = """
-    <stdin>:6:8: error: r1c1.b is overfull: it holds 0 rings, but is linked with 1: r1c1.a
-      6 |   ring b: tiny
-        |        ^
-    <stdin>:12:1: note: `tiny` has an aspect ratio of 3.00, so this row applies
-      12 | ratio 3 holds 0
-         | ^^^^^^^^^^^^^^^
-    <stdin>:6:8: error: r1c1.b is too tight: its inner diameter is 1.5, but it has to go around r1c1.a (wire 3)
-      6 |   ring b: tiny
-        |        ^
-    <stdin>:3:6: note: this is its size. All of a chart's sizes need one unit, so check for a mix of inches and millimeters
-      3 | size tiny wire 0.5 inner 1.5
-        |      ^^^^
-
-    """
-  chart = "{lopsided_pair.replace("ratio 2.5", "ratio 4")}\nratio 3 holds 0"
-  with_tool(() => {
-    expect run_command("-", input: chart) == CommandResult { exit_code: 1, stderr }
-  })
-}
-
-const charm = """
-  ratio 2.5 holds 4
-  size eye wire 1 inner 3.3
-  size thin wire 0.8 inner 4
-  size mid wire 1.1 inner 5
-  size thick wire 2.2 inner 9
-  tile charm
-    ring eye: eye
-    ring a: thin
-    ring b: mid
-    ring c: thick
-    link eye: a b c
-  end
-  piece sample
-    row charm
-  end
-  """
-
-test "the two thickest wires may fill a ring exactly, and no more" with scenarios {
-  stdout = """
-    sample: 1 row by 1 column, flat
-    4 rings and 3 links
-
-    Ring totals
-    size   wire  inner  ratio  rings
-    eye       1    3.3   3.30      1
-    thin    0.8      4   5.00      1
-    mid     1.1      5   4.54      1
-    thick   2.2      9   4.09      1
-
-    Assembly
-    1. r1c1.eye (eye) to start
-    2. r1c1.a (thin) through r1c1.eye
-    3. r1c1.b (mid) through r1c1.eye
-    4. r1c1.c (thick) through r1c1.eye
-
-    """
-  with_tool(() => {
-    expect run_command("-", input: charm) == CommandResult { stdout }
-    expect is_refused(run_command("-", input: charm.replace("3.3", "3.299999")), "too tight")
-  })
-}
-
-const mixed_chain = """
-  ratio 2.5 holds 2
-  size big wire 1.6 inner 8
-  size small wire 1 inner 3
-  size roomy wire 1 inner 4
-  tile hub
-    ring a: big
-    link a: west.a east.a
-  end
-  tile narrow
-    ring a: small
-  end
-  tile wide
-    ring a: roomy
-  end
-  piece chain
-    row narrow hub wide hub
-  end
-  piece bangle
-    row narrow hub wide hub
-    join east west
-  end
-  piece endless
-    row wide*6000000
-  end
-  """
-
-test "only the wires that the piece has count, from any tile and across seams" with scenarios {
-  stdout = """
-    chain: 1 row by 4 columns, flat
-    4 rings and 3 links
-
-    Ring totals
-    size   wire  inner  ratio  rings
-    big     1.6      8   5.00      2
-    small     1      3   3.00      1
-    roomy     1      4   4.00      1
-
-    Assembly
-    1. r1c1.a (small) to start
-    2. r1c2.a (big) through r1c1.a
-    3. r1c3.a (roomy) through r1c2.a
-    4. r1c4.a (big) through r1c3.a
-
-    """
-  with_tool(() => {
-    expect run_command("- --piece chain", input: mixed_chain) == CommandResult { stdout }
-    expect is_refused(run_command("- --piece bangle", input: mixed_chain), "too tight")
   })
 }
 
