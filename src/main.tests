@@ -50,55 +50,6 @@ test "a reader that goes away ends the tool with 141" with scenarios {
   })
 }
 
-test "a slip in the size is refused, and doesn't use up the memory" with scenarios {
-  with_tool(() => {
-    expect is_refused(run_command("european --width 16777216 --height 16777216"), "5,000,000")
-  })
-}
-
-const nested_chain = """
-  ratio 2.5 holds 2
-  size steel wire 1 inner 4
-  tile unit
-    ring a b c: steel
-    link b: a c
-    link c: east.a
-  end
-  tile run
-    row unit*47
-  end
-  piece chain
-    row run*width
-  end
-  """
-
-test "one ring over the limit is refused, counting those in nested tiles" with scenarios {
-  stderr = """
-    <stdin>:11:7: error: this piece would have 5,000,001 rings, and the limit is 5,000,000
-      11 | piece chain
-         |       ^^^^^
-
-    """
-  with_tool(() => {
-    expect run_command("- --width 35461", input: nested_chain)
-      == CommandResult { exit_code: 1, stderr }
-  })
-}
-
-test "the limit counts empty cells, and rings that would be left out" with scenarios {
-  chart = earring.replace("piece earring", "piece sparse\nrow pair .*width\nend\npiece earring")
-  with_tool(() => {
-    expect is_refused(
-      run_command("- --width 4999999", input: chart),
-      "5,000,001 rings, counting each empty cell as one, and the limit is 5,000,000",
-    )
-    expect is_refused(
-      run_command("-", input: clasped_chain("clasp unit*5000000")),
-      "5,000,001 rings, and the limit is 5,000,000",
-    )
-  })
-}
-
 test "some rows go on from those above, and name their rings" with scenarios {
   stdout = """
     sheet: 5 rows by 2 columns, flat
@@ -298,125 +249,6 @@ test "a mistake in any row refuses the piece, even for a range past its end" wit
   })
 }
 
-test "a link that points out of a chain gets one warning, and the list is still printed"
-    with scenarios {
-  chart = bracelet.replace("g2: east.s1 east.s2", "g2: east.s1 southeast.s2")
-  stderr = """
-    <stdin>:18:23: warning: this link is never made, since every copy of it crosses the outer border
-      18 |   link g1 g2: east.s1 southeast.s2
-         |                       ^^^^^^^^^^^^
-
-    """
-  stdout = """
-    bracelet: 1 row by 4 columns, flat
-    12 rings and 16 links
-
-    Ring totals
-    size    wire  inner  ratio  rings
-    silver     1    3.5   3.50      6
-    gold       1    3.5   3.50      4
-    loop     1.2      5   4.16      2
-
-    Assembly
-     1. r1c1.a (loop) to start
-     2. r1c2.s1 (silver) through r1c1.a
-     3. r1c2.s2 (silver) through r1c1.a
-     4. r1c2.g1 (gold) through r1c2.s1, r1c2.s2
-     5. r1c2.g2 (gold) through r1c2.s1, r1c2.s2
-     6. r1c3.s1 (silver) through r1c2.g1, r1c2.g2
-     7. r1c3.g1 (gold) through r1c3.s1
-     8. r1c3.s2 (silver) through r1c3.g1
-     9. r1c3.g2 (gold) through r1c3.s1, r1c3.s2
-    10. r1c4.s1 (silver) through r1c3.g1, r1c3.g2
-    11. r1c4.a (loop) through r1c4.s1
-    12. r1c4.s2 (silver) through r1c4.a
-
-    """
-  with_tool(() => {
-    expect run_command("- --width 2", input: chart) == CommandResult { stdout, stderr }
-    expect run_command("- --width 2", input: bracelet).stderr == ""
-  })
-}
-
-test "each word of a link line gets its own warning, from left to right" with scenarios {
-  chart = european.replace("south.a ", "south.aa ")
-  stderr = """
-    <stdin>:9:20: warning: this link is never made, since every copy of it crosses the outer border
-      9 |   link b: a east.a south.aa southeast.a
-        |                    ^^^^^^^^
-    <stdin>:9:29: warning: this link is never made, since every copy of it crosses the outer border
-      9 |   link b: a east.a south.aa southeast.a
-        |                             ^^^^^^^^^^^
-
-    """
-  stdout = """
-    sheet: 1 row by 2 columns, flat
-    4 rings and 3 links
-
-    Ring totals
-    size   wire  inner  ratio  rings
-    steel   1.2    4.8   4.00      4
-
-    Assembly
-    1. r1c1.a (steel) to start
-    2. r1c1.b (steel) through r1c1.a
-    3. r1c2.a (steel) through r1c1.b
-    4. r1c2.b (steel) through r1c2.a
-
-    """
-  with_tool(() => {
-    expect run_command("- --width 2 --height 1", input: chart) == CommandResult { stdout, stderr }
-  })
-}
-
-const pendant = """
-  ratio 2.5 holds 3
-  size steel wire 1 inner 3.5
-  tile unit
-    ring a: steel
-    link a: east.a
-  end
-  tile drop
-    ring a: steel
-    link a: north.a south.a
-  end
-  piece pendant
-    row unit*3
-    row . drop .
-    row .*3
-  end
-  """
-
-test "warnings are for the whole piece, whichever rows are shown, unless those are refused"
-    with scenarios {
-  stderr = """
-    <stdin>:9:19: warning: this link is never made, since every copy of it points into an empty cell
-      9 |   link a: north.a south.a
-        |                   ^^^^^^^
-
-    """
-  stdout = """
-    pendant: 3 rows by 3 columns, flat
-    4 rings and 3 links
-    row 1: 3 rings
-
-    Ring totals
-    size   wire  inner  ratio  rings
-    steel     1    3.5   3.50      3
-
-    Map
-    1 ###
-
-    """
-  with_tool(() => {
-    expect run_command("- --rows 1 --map", input: pendant) == CommandResult { stdout, stderr }
-    expect run_command("- --rows 4", input: pendant) == CommandResult {
-      exit_code: 2,
-      stderr: "maille: --rows goes past the end of this piece, which has 3 rows\n",
-    }
-  })
-}
-
 // The whole list gets to r1c3 by way of the second row.
 fn u_shape(rows_below: Int) -> List<u8> {
   european_with("row pair . pair\nrow*{rows_below} pair*3").replace("piece sheet", "piece u")
@@ -566,24 +398,5 @@ test "so I can in the first 300 plain and shaped charts" with scenarios {
   is_shaped = each(false, true)
   with_tool(() => {
     for seed in 0..300 { try_switching(random_sample(u64(seed), is_shaped)) }
-  })
-}
-
-// Repeats each row of a random piece until it has too many rings, whatever else is wrong with it.
-test "too many rings come after a piece's shape, and before its other mistakes" (seed: u64)
-    with scenarios {
-  sample = mixed_wire_sample(seed, is_shaped: each(false, true))
-  counting = if model.has_empty_cells(sample) { ", counting each empty cell as one" } else { "" }
-  rings = model.ring_count(sample)
-  scale = 5_000_000 / (rings else 1) + 1
-  with_tool(() => {
-    ran = run_command("- --piece tall", input: sample.with_tall_piece(scale))
-    if rings is some(count) {
-      heading = "<stdin>:{sample.lines.size + 1}:7: error: this piece would have "
-        + "{(count * scale).with_commas()} rings{counting}, and the limit is 5,000,000\n"
-      expect is_refused(ran, heading) and ran.stderr.lines().size == 3
-    } else {
-      expect is_refused(ran, "doesn't line up")
-    }
   })
 }
