@@ -48,3 +48,57 @@ test "an empty chart" with scenarios {
     expect run_command("-", input: "") == CommandResult { exit_code: 1, stderr }
   })
 }
+
+test "a ring that needs more than its size holds comes before a missing width" with scenarios {
+  chart = """
+    size steel wire 1 inner 3.5
+    tile unit
+      ring a: steel needs 3
+      link a: east.a
+    end
+    piece chain
+      row unit*width
+    end
+    ratio 4 holds 4
+    ratio 2.5 holds 2
+    """
+  stderr = """
+    <stdin>:3:23: error: `a` needs 3 links, but a ring of `steel` only holds 2 rings
+      3 |   ring a: steel needs 3
+        |                       ^
+    <stdin>:10:1: note: `steel` has an aspect ratio of 3.50, so this row applies
+      10 | ratio 2.5 holds 2
+         | ^^^^^^^^^^^^^^^^^
+
+    """
+  with_tool(() => {
+    expect run_command("-", input: chart) == CommandResult { exit_code: 1, stderr }
+  })
+}
+
+test "a tube that's too narrow is refused, with a note at the other link" with scenarios {
+  chart = """
+    ratio 2.5 holds 2
+    size steel wire 1 inner 3.5
+    tile unit
+      ring a: steel
+      link a: east.a
+    end
+    piece loop
+      row unit*width
+      join east west
+    end
+    """
+  stderr = """
+    <stdin>:5:11: error: the tube is too narrow: r1c2.a would go through r1c1.a twice
+      5 |   link a: east.a
+        |           ^^^^^^
+    <stdin>:5:11: note: this links them the other way around the tube
+      5 |   link a: east.a
+        |           ^^^^^^
+
+    """
+  with_tool(() => {
+    expect run_command("- --width 2", input: chart) == CommandResult { exit_code: 1, stderr }
+  })
+}

@@ -145,3 +145,30 @@ test "only the wires that the piece has count, from any tile and across seams" w
     expect is_refused(run_command("- --piece bangle", input: mixed_chain), "too tight")
   })
 }
+
+test "links from all four sides count, and an overfull ring is named at its fullest copy"
+    with scenarios {
+  chart = """
+    ratio 2.5 holds 2
+    size steel wire 1 inner 3.5
+    tile knot
+      ring a: steel
+      link a: east.a south.a
+    end
+    piece net
+      row*3 knot*3
+    end
+    """
+  stderr = """
+    <stdin>:4:8: error: r2c2.a is overfull: it holds 2 rings, but is linked with 4: r1c2.a, r2c1.a, r2c3.a, r3c2.a
+      4 |   ring a: steel
+        |        ^
+    <stdin>:1:1: note: `steel` has an aspect ratio of 3.50, so this row applies
+      1 | ratio 2.5 holds 2
+        | ^^^^^^^^^^^^^^^^^
+
+    """
+  with_tool(() => {
+    expect run_command("-", input: chart) == CommandResult { exit_code: 1, stderr }
+  })
+}

@@ -117,6 +117,40 @@ test "the map of some rows has their own numbers" with scenarios {
   })
 }
 
+test "the last row of a tube closes its seam from north to south" with scenarios {
+  chart = """
+    ratio 2.9 holds 4
+    size steel wire 1.2 inner 4.8
+    tile pair
+      ring a b: steel
+      link b: a east.a south.a southeast.a
+    end
+    piece band
+      row*3 pair*2
+      join north south
+    end
+    """
+  stdout = """
+    band: 3 rows by 2 columns, joined north to south
+    12 rings and 18 links
+    row 3: 4 rings
+
+    Ring totals
+    size   wire  inner  ratio  rings
+    steel   1.2    4.8   4.00      4
+
+    Assembly
+     9. r3c1.a (steel) through r2c1.b
+    10. r3c1.b (steel) through r1c1.a, r1c2.a, r3c1.a
+    11. r3c2.a (steel) through r2c1.b, r2c2.b, r3c1.b
+    12. r3c2.b (steel) through r1c2.a, r3c2.a
+
+    """
+  with_tool(() => {
+    expect run_command("- --rows 3", input: chart) == CommandResult { stdout }
+  })
+}
+
 test "rows with no rings are no mistake" with scenarios {
   chart = european_with("row pair*2\nrow .*2\nrow pair*2").replace("piece sheet", "piece strips")
   stdout = """

@@ -57,6 +57,42 @@ test "every line that the author sees is read, or the chart is refused" (seed: u
   })
 }
 
+test "a ring or a piece is found whether its accent is saved with its letter or after it"
+    with scenarios {
+  chart = """
+    \u{feff}ratio 2.5 holds 2
+    size steel wire 1 inner 3.5
+    tile unit
+      ring é: steel
+      link e\u{301}: east.é
+    end
+    piece one
+      row unit
+    end
+    piece chai\u{302}ne
+      row unit*2
+    end
+
+    """
+  stdout = """
+    chaîne: 1 row by 2 columns, flat
+    2 rings and 1 link
+
+    Ring totals
+    size   wire  inner  ratio  rings
+    steel     1    3.5   3.50      2
+
+    Assembly
+    1. r1c1.é (steel) to start
+    2. r1c2.é (steel) through r1c1.é
+
+    """
+  with_tool(() => {
+    expect run_command("- --piece chaîne", input: chart.replace("\n", "\r\n"))
+      == CommandResult { stdout }
+  })
+}
+
 // Draws a character of one of Unicode's general categories.
 fn random_char(edit rng: random.Rng, category: Str) -> Char {
   ranges = unicode.category_ranges(category) else panic("there's no such category")

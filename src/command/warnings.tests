@@ -121,3 +121,42 @@ test "warnings are for the whole piece, whichever rows are shown, unless those a
     }
   })
 }
+
+test "an empty cell in a nested tile counts in a warning's reason, and shows on the map"
+    with scenarios {
+  chart = """
+    ratio 2.5 holds 2
+    size steel wire 1 inner 3.5
+    tile unit
+      ring a: steel
+      link a: east.a
+    end
+    tile spaced
+      row unit .
+    end
+    piece dots
+      row spaced unit
+    end
+    """
+  stdout = """
+    dots: 1 row by 3 columns, flat
+    2 rings and 0 links, in 2 separate parts
+
+    Ring totals
+    size   wire  inner  ratio  rings
+    steel     1    3.5   3.50      2
+
+    Map
+    1 #.#
+
+    """
+  stderr = """
+    <stdin>:5:11: warning: this link is never made, since every copy of it crosses the outer border or points into an empty cell
+      5 |   link a: east.a
+        |           ^^^^^^
+
+    """
+  with_tool(() => {
+    expect run_command("- --map", input: chart) == CommandResult { stdout, stderr }
+  })
+}
