@@ -20,7 +20,7 @@ pub type Instructions {
   pub readonly fabric: Fabric,
   pub readonly stays: List<Bool>,  // False for each ring that's left out.
   pub readonly links: Links,
-  pub readonly steps: List<Step>,
+  pub readonly steps: Frozen<List<Step>>,  // The whole list, which a Section of all rows shares.
   pub readonly warnings: List<Warning>,
 }
   claim @fabric.rings.size + @fabric.empty_cell_count() <= 5_000_000
@@ -121,7 +121,7 @@ pub fn work_out(chart: Chart, piece: Piece, choice: layout.Choice) -> Instructio
   if not stays.has(true) { fail Refusal { mistakes: [no_rings(piece, fabric)] } }
 
   warnings = never_made.warnings(fabric)
-  steps = assembly.plan(links, stays)
+  steps = Frozen.of(assembly.plan(links, stays))
   Instructions { name: piece.name.text, fabric, stays, links, steps, warnings }
 }
 
@@ -163,34 +163,4 @@ pub fn Instructions.fill(self, cell: Size) -> Fill {
 
 pub spec fn Instructions.left_out_of_size(self, size: Size) -> Int {
   range_list(0, @stays.size).count(ring => not @stays[ring] and @fabric.size_of(ring) == size)
-}
-
-// Counts the rings that stay, for each of the chart's sizes.
-pub fn Instructions.totals(self) -> List<Int> {
-  claim result.size == @fabric.chart.sizes.size
-
-  // They're the rings that the list uses, and no ring of the list is missing from them.
-  claim every size, total in result {
-    total == @steps.count(step => @fabric.size_of(step.ring) == size)
-  }
-
-  claim result.sum() == @steps.size
-
-  // They're also what a count of the piece's cells gives, less the rings that are left out.
-  claim every size, total in result {
-    total == @fabric.rings_of_size(size) - @left_out_of_size(size)
-  } by {
-    counts_each_ring(self, size)
-  }
-
-  tally(@steps.map(step => @fabric.ring(step.ring).size), @fabric.chart.sizes.size)
-}
-
-pub fn tally(used: [Size], size_count: Size) -> List<Int> {
-  claim result.size == size_count and result.sum() == used.size
-  claim every size, total in result { total == used.count_of(size) }
-
-  var totals = List.filled(size_count, 0)
-  for size in used { totals[size] += 1 }
-  totals
 }

@@ -52,20 +52,12 @@ fn convert(file_name: Str, lines: [Str], options: Options) {
 
   piece = choose_piece(chart, options.piece)
   choice = layout.Choice { width: options.width, height: options.height }
-  made = instructions.work_out(chart, piece, choice)
   view: report.View = if options.map { :map } else { :assembly }
-  if options.rows is some(rows) {
-    tonight = Section(made, rows)  // This may still refuse the run, so the warnings wait for it.
-    warn(tonight.whole.warnings, file_name, lines)
-    io.with_stdout(add => report.write_section(tonight, view, add))
-  } else {
-    warn(made.warnings, file_name, lines)
-    io.with_stdout(add => report.write(made, view, add))
-  }
-}
 
-fn warn(warnings: [Warning], file_name: Str, lines: [Str]) {
-  for warning in warnings { io.print_error(warning.render(file_name, lines)) }
+  // The rows may still refuse the run, so the warnings wait for them.
+  wanted = Section(instructions.work_out(chart, piece, choice), options.rows)
+  for warning in wanted.whole.warnings { io.print_error(warning.render(file_name, lines)) }
+  io.with_stdout(add => report.write(wanted, view, add))
 }
 
 fn refuse(found: [Mistake], file_name: Str, lines: [Str]) -> u8 {

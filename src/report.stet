@@ -1,8 +1,7 @@
 // Writes a piece's instructions as text.
 import unicode
-import ./assembly { Step }
-import ./chart { Chart, Seams }
-import ./fabric { Fabric }
+import ./assembly
+import ./chart { Seams }
 import ./instructions { Fill, Instructions }
 import ./section { Rows, Section }
 
@@ -10,33 +9,16 @@ import ./section { Rows, Section }
 pub type View = assembly | map
 
 // Passes the text to `add` a part at a time, since a large piece has millions of lines.
-pub fn write<E>(made: Instructions, view: View, add: fn([u8]) fails E) {
-  add(heading(made))
-  write_totals(made.fabric.chart, made.totals(), add)
-  match view {
-    :assembly => {
-      add("\nAssembly\n")
-      write_steps(made.fabric, made.steps, 0, add)
-    }
-    :map => write_map(made, Rows { first: 1, last: made.fabric.grid.height }, add)
+pub fn write<E>(section: Section, view: View, add: fn([u8]) fails E) {
+  add(heading(section.whole))
+  if section.names_its_rows {
+    add("{rows_name(section.rows)}: {section.steps.size.with_noun("ring")}\n")
   }
-}
 
-pub fn write_section<E>(section: Section, view: View, add: fn([u8]) fails E) {
-  whole = section.whole
-  add(heading(whole))
-  add("{rows_name(section.rows)}: {section.steps.size.with_noun("ring")}\n")
-  write_totals(whole.fabric.chart, section.totals(), add)
+  write_totals(section, add)
   match view {
-    :assembly => {
-      add("\nAssembly\n")
-      if not section.steps.is_empty() and not section.is_in_step() {
-        add("The whole list goes in another order, so don't switch lists by step number.\n")
-      }
-
-      write_steps(whole.fabric, section.steps, section.rings_above, add)
-    }
-    :map => write_map(whole, section.rows, add)
+    :assembly => write_steps(section, add)
+    :map => write_map(section, add)
   }
 }
 
@@ -70,12 +52,12 @@ fn shape(seams: Seams) -> Str {
   }
 }
 
-fn write_totals<E>(chart: Chart, totals: [Int], add: fn([u8]) fails E) {
+fn write_totals<E>(section: Section, add: fn([u8]) fails E) {
   add("\nRing totals\n")
   var rows: List<List<Text>> = [["size", "wire", "inner", "ratio", "rings"]]
-  for at, total in totals {
+  for at, total in section.totals() {
     if total == 0 { continue }
-    size = chart.sizes[at]
+    size = section.whole.fabric.chart.sizes[at]
     rows.push([
       size.name.text,
       size.dimensions.wire.short_text(),
@@ -88,10 +70,16 @@ fn write_totals<E>(chart: Chart, totals: [Int], add: fn([u8]) fails E) {
   add(unicode.format_table(rows, [:left, :right, :right, :right, :right]))
 }
 
-fn write_steps<E>(fabric: Fabric, steps: [Step], rings_above: Size, add: fn([u8]) fails E) {
-  number_width = "{rings_above + steps.size}".size
-  for at, step in steps {
-    number = rings_above + at + 1
+fn write_steps<E>(section: Section, add: fn([u8]) fails E) {
+  add("\nAssembly\n")
+  if not section.steps.is_empty() and not section.is_in_step() {
+    add("The whole list goes in another order, so don't switch lists by step number.\n")
+  }
+
+  fabric = section.whole.fabric
+  number_width = "{section.rings_above + section.steps.size}".size
+  for at, step in section.steps {
+    number = section.rings_above + at + 1
     size = fabric.chart.sizes[fabric.ring(step.ring).size]
     action = if not step.through.is_empty() {
       "through {step.through.map(other => fabric.label(other)).join(", ")}"
@@ -106,13 +94,17 @@ fn write_steps<E>(fabric: Fabric, steps: [Step], rings_above: Size, add: fn([u8]
   }
 }
 
-fn write_map<E>(made: Instructions, rows: Rows, add: fn([u8]) fails E) {
+fn write_map<E>(section: Section, add: fn([u8]) fails E) {
   add("\nMap\n")
-  grid = made.fabric.grid
+  grid = section.whole.fabric.grid
+  rows = section.rows
   number_width = "{rows.last}".size
   for row in rows.first - 1..rows.last {
     var marks = ""
-    for column in 0..grid.width { marks.add(mark(made.fill(row * grid.width + column))) }
+    for column in 0..grid.width {
+      marks.add(mark(section.whole.fill(row * grid.width + column)))
+    }
+
     add("{"{row + 1}".pad_start(number_width)} {marks}\n")
   }
 }

@@ -1,4 +1,5 @@
-// The instructions for just some of a piece's rows, for a maker who has woven those above them.
+// The rows that a run prints, for a maker who has woven those above them. Without `--rows`, that's
+// all of them.
 import ./assembly { Step }
 import ./instructions { Instructions }
 
@@ -31,8 +32,9 @@ pub data PastLastRow { height: Size }
 pub type Section {
   pub readonly whole: Instructions,
   pub readonly rows: Rows,
+  pub readonly names_its_rows: Bool,  // True if a range was asked for, even one of all the rows.
   pub readonly rings_above: Size,
-  pub readonly steps: List<Step>,
+  pub readonly steps: Frozen<List<Step>>,
 }
   claim @rows.last <= @whole.fabric.grid.height
 
@@ -63,6 +65,9 @@ pub type Section {
         or @steps[..at].any(earlier => earlier.ring == other)
     }
   }
+
+  // All the rows together have the whole list.
+  claim if @rows == all_rows(@whole) { @rings_above == 0 and @steps == @whole.steps }
 
   // If the rows are in step, I can switch lists by step number: these are the whole list's steps of
   // the same numbers.
@@ -103,19 +108,6 @@ pub proof fn evenings_add_up(upper: Section, lower: Section, both: Section) {
   counts_rows(both.whole, upper.rows, both.whole.stays.size)
 }
 
-// And when I've done all the rows, I have the whole piece.
-pub proof fn all_rows_make_the_piece(all: Section) {
-  require all.rows.first == 1, all.rows.last == all.whole.fabric.grid.height
-  claim all.rings_above == 0
-  claim every ring in 0..all.whole.stays.size {
-    times_added(all.steps, ring) == times_added(all.whole.steps, ring)
-  }
-
-  claim every a: Size, b: Size {
-    assembly.times_linked(all.steps, a, b) == assembly.times_linked(all.whole.steps, a, b)
-  }
-}
-
 spec fn times_added(steps: [Step], ring: Size) -> Int {
   steps.map(step => step.ring).count_of(ring)
 }
@@ -124,11 +116,17 @@ spec fn stays_in(whole: Instructions, ring: Int, first_row: Int, last_row: Int) 
   whole.stays.get(ring) == true and first_row <= whole.fabric.row(ring) <= last_row
 }
 
-// These steps can't be picked out of the whole list, where a ring may wait for one in a lower row.
-pub fn Section.new(take whole: Instructions, rows: Rows) -> Section {
-  claim succeeds == (rows.last <= (old whole).fabric.grid.height)
+fn all_rows(whole: Instructions) -> Rows {
+  claim result.first == 1 and result.last == whole.fabric.grid.height
+
+  Rows { first: 1, last: whole.fabric.grid.height }
+}
+
+pub fn Section.new(take whole: Instructions, range: Rows?) -> Section {
+  spec asked = range else all_rows(old whole)
+  claim succeeds == (asked.last <= (old whole).fabric.grid.height)
   claim if fails PastLastRow { height } { height == (old whole).fabric.grid.height }
-  claim if succeeds { identical(result.whole, old whole) and result.rows == rows }
+  claim if succeeds { identical(result.whole, old whole) and result.rows == asked }
 
   // A ring is only left loose when none that's still to be added goes through the work so far.
   claim if succeeds {
@@ -136,23 +134,31 @@ pub fn Section.new(take whole: Instructions, rows: Rows) -> Section {
       if step.through.is_empty() {
         assembly.is_stuck(
           result.whole.links,
-          rings_in_rows(result.whole, 1, rows.first - 1),
-          rings_in_rows(result.whole, rows.first, rows.last),
+          rings_in_rows(result.whole, 1, asked.first - 1),
+          rings_in_rows(result.whole, asked.first, asked.last),
           result.steps.map(each => each.ring)[..at],
         )
       }
     }
   }
 
+  rows = range else all_rows(whole)
   height = whole.fabric.grid.height
   if rows.last > height { fail PastLastRow { height } }
 
+  names_its_rows = range is not none
+  if rows == all_rows(whole) {
+    steps = whole.steps
+    return Section { whole, rows, names_its_rows, rings_above: 0, steps }
+  }
+
+  // These steps can't be picked out of the whole list, where a ring may wait for a lower row.
   is_above = rings_in_rows(whole, 1, rows.first - 1)
   is_wanted = rings_in_rows(whole, rows.first, rows.last)
   steps = assembly.plan_after(whole.links, is_above, is_wanted)
   rings_above = is_above.count(above => above)
   proof follows_whole_list(whole, rows, is_above, is_wanted, steps, rings_above)
-  Section { whole, rows, rings_above, steps }
+  Section { whole, rows, names_its_rows, rings_above, steps: Frozen.of(steps) }
 }
 
 // Says of each ring whether it stays and is in one of these rows.
@@ -180,6 +186,7 @@ pub fn Section.is_in_step(self) -> Bool {
     }
   }
 
+  if @rows == all_rows(@whole) { return true }
   end = @rings_above + @steps.size
   for at, step in @whole.steps {
     row = @whole.fabric.row(step.ring)
@@ -202,6 +209,24 @@ pub fn Section.totals(self) -> List<Int> {
 
   claim result.sum() == @steps.size
 
+  // For the whole piece, they're also what a count of its cells gives, less the rings left out.
+  claim every size, total in result {
+    if @rows == all_rows(@whole) {
+      total == @whole.fabric.rings_of_size(size) - @whole.left_out_of_size(size)
+    }
+  } by {
+    instructions.counts_each_ring(@whole, size)
+  }
+
   fabric = @whole.fabric
-  instructions.tally(@steps.map(step => fabric.ring(step.ring).size), fabric.chart.sizes.size)
+  tally(@steps.map(step => fabric.ring(step.ring).size), fabric.chart.sizes.size)
+}
+
+fn tally(used: [Size], size_count: Size) -> List<Int> {
+  claim result.size == size_count and result.sum() == used.size
+  claim every size, total in result { total == used.count_of(size) }
+
+  var totals = List.filled(size_count, 0)
+  for size in used { totals[size] += 1 }
+  totals
 }

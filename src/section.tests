@@ -24,6 +24,13 @@ test "the arms of a U are woven apart, until the row that joins them" {
   expect outline(whole, 3, 3) == "after 4: 4[2] 5[4] 6[3, 5], totals [0, 3]"
 }
 
+test "with no range, the rows are all of them, and go unnamed" {
+  whole = whole_of("row*2 down . down;row right*3")
+  all = Section(whole, none)
+  expect all.rows == Rows { first: 1, last: 3 } and all.steps == whole.steps
+  expect not all.names_its_rows and Section(whole, all.rows).names_its_rows
+}
+
 test "rows are in step only if the whole list keeps them from those above and below" {
   // The whole list goes through the rows 1, 2, 3, 3, 3, 2, 1, and then 4, 4, 4, 5, 5, 5.
   whole = whole_of("row*2 down . down;row*3 right*3")

@@ -1,6 +1,6 @@
 part of instructions
 
-proof fn counts_each_ring(made: Instructions, size: Size) {
+pub proof fn counts_each_ring(made: Instructions, size: Size) {
   claim made.steps.count(step => made.fabric.size_of(step.ring) == size)
     == made.fabric.rings_of_size(size) - made.left_out_of_size(size)
 
