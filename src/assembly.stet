@@ -5,21 +5,16 @@ part proofs/assembly
 
 pub data Step { ring: Size, through: List<Size> }
 
+pub spec fn times_added(steps: [Step], ring: Size) -> Int {
+  steps.map(step => step.ring).count_of(ring)
+}
+
 pub spec fn times_linked(steps: [Step], a: Size, b: Size) -> Int {
   steps.sum(step => times_through(step, a, b) + times_through(step, b, a))
 }
 
 pub spec fn times_through(step: Step, ring: Size, other: Size) -> Int {
   if step.ring == ring { step.through.count_of(other) } else { 0 }
-}
-
-// Says whether no link leads from these rings to any other.
-pub spec fn is_finished(links: Links, rings: [Size]) -> Bool {
-  every ring in rings {
-    every other: Size {
-      if links.joins(ring, other) { rings.has(other) }
-    }
-  }
 }
 
 // Here and below, `is_there` marks the rings that were woven earlier, and `is_wanted` those to add.
@@ -29,17 +24,17 @@ pub spec fn are_apart(links: Links, is_there: [Bool], is_wanted: [Bool]) -> Bool
     and every ring, there in is_there { not (there and is_wanted[ring]) }
 }
 
+// What's there when a whole piece is begun.
+pub fn nothing_woven(links: Links) -> List<Bool> {
+  claim result.size == links.partners.size and not result.has(true)
+
+  List.filled(links.partners.size, false)
+}
+
 // Says whether a ring goes through the work so far, which is what was there and what's been added.
 pub spec fn touches(links: Links, is_there: [Bool], added: [Size], ring: Size) -> Bool {
   any other: Size {
     links.joins(other, ring) and (is_there.get(other) == true or added.has(other))
-  }
-}
-
-// Says whether none of the rings that are still to be added goes through the work so far.
-pub spec fn is_stuck(links: Links, is_there: [Bool], is_wanted: [Bool], added: [Size]) -> Bool {
-  every ring, wanted in is_wanted {
-    if wanted and touches(links, is_there, added, ring) { added.has(ring) }
   }
 }
 
@@ -71,7 +66,9 @@ pub spec fn goes_through_all(links: Links, is_there: [Bool], added: [Size], step
   }
 }
 
-// These two rules leave no choice at any step.
+// Says whether each step adds the first ring, in reading order, that goes through the work so far,
+// or the first one left if none does, and sends it through all its partners in that work. That
+// leaves no choice at any step.
 pub spec fn is_in_order(links: Links, is_there: [Bool], is_wanted: [Bool], steps: [Step]) -> Bool {
   every at, step in steps {
     is_next(links, is_there, is_wanted, steps.map(each => each.ring)[..at], step.ring)
@@ -79,73 +76,41 @@ pub spec fn is_in_order(links: Links, is_there: [Bool], is_wanted: [Bool], steps
   }
 }
 
-// Says whether `stays` covers every ring, and those that are left out have no links.
-pub spec fn is_trimmed(links: Links, stays: [Bool]) -> Bool {
-  stays.size == links.partners.size and every others in links.partners {
-    every other in others { stays[other] }
-  }
+// Says whether these are the steps that add the wanted rings to earlier work. section.stet says
+// what that means for a maker.
+pub spec fn is_plan(links: Links, is_there: [Bool], is_wanted: [Bool], steps: [Step]) -> Bool {
+  adds_each_once(is_wanted, steps)
+    and links_each_once(links, is_there, is_wanted, steps)
+    and is_in_order(links, is_there, is_wanted, steps)
 }
 
-pub fn plan(links: Links, stays: [Bool]) -> List<Step> {
-  proved require is_trimmed(links, stays)
-
-  // Each ring that stays is added once, and no other.
-  claim result.size == stays.count(kept => kept)
-  claim every step in result { step.ring < links.partners.size }
-  claim every ring, kept in stays { result.map(step => step.ring).count_of(ring) == Int(kept) }
-
-  // Each link is made once, and no other is made.
-  claim every a: Size, b: Size { times_linked(result, a, b) == Int(links.joins(a, b)) }
-
-  // A ring only goes through rings that are there already.
-  claim every at, step in result {
-    every other in step.through { result[..at].any(earlier => earlier.ring == other) }
-  }
-
-  // A ring is only left loose when the work so far has all its links, and so is a finished part.
-  claim every at, step in result {
-    if step.through.is_empty() { is_finished(links, result.map(each => each.ring)[..at]) }
-  }
-
-  claim is_in_order(links, List.filled(stays.size, false), stays, result)
-
-  plan_after(links, List.filled(stays.size, false), stays)
+// Says whether each ring that's wanted is added once, and no other.
+pub spec fn adds_each_once(is_wanted: [Bool], steps: [Step]) -> Bool {
+  steps.size == is_wanted.count(wanted => wanted)
+    and (every step in steps { step.ring < is_wanted.size })
+    and every ring, wanted in is_wanted { times_added(steps, ring) == Int(wanted) }
 }
 
-// Adds some rings to earlier work. A link to any other ring is left for when that one is added.
-pub fn plan_after(links: Links, is_there: [Bool], is_wanted: [Bool]) -> List<Step> {
-  proved require are_apart(links, is_there, is_wanted)
-
-  // Each ring that's wanted is added once, and no other.
-  claim result.size == is_wanted.count(wanted => wanted)
-  claim every step in result { step.ring < links.partners.size }
-  claim every ring, wanted in is_wanted {
-    result.map(step => step.ring).count_of(ring) == Int(wanted)
-  }
-
-  // Each link from a new ring to a new or earlier one is made once, and no other is made.
-  claim every a: Size, b: Size {
-    times_linked(result, a, b) == Int(
+// Says whether each link from a new ring to a new or earlier one is made once, and no other is
+// made.
+pub spec fn links_each_once(
+  links: Links,
+  is_there: [Bool],
+  is_wanted: [Bool],
+  steps: [Step],
+) -> Bool {
+  are_apart(links, is_there, is_wanted) and every a: Size, b: Size {
+    times_linked(steps, a, b) == Int(
       links.joins(a, b)
         and ((is_wanted[a] and (is_wanted[b] or is_there[b])) or (is_there[a] and is_wanted[b]))
     )
   }
+}
 
-  // A ring only goes through rings that are there already.
-  claim every at, step in result {
-    every other in step.through {
-      is_there.get(other) == true or result[..at].any(earlier => earlier.ring == other)
-    }
-  }
-
-  // A ring is only left loose when there's none to add that goes through the work so far.
-  claim every at, step in result {
-    if step.through.is_empty() {
-      is_stuck(links, is_there, is_wanted, result.map(each => each.ring)[..at])
-    }
-  }
-
-  claim is_in_order(links, is_there, is_wanted, result)
+// A link to a ring that's neither there nor wanted is left for when that ring is added.
+pub fn plan(links: Links, is_there: [Bool], is_wanted: [Bool]) -> List<Step> {
+  proved require are_apart(links, is_there, is_wanted)
+  claim is_plan(links, is_there, is_wanted, result)
 
   order = choose_order(links, is_there, is_wanted)
   var steps = List<Step>(), is_added = copy is_there
@@ -157,10 +122,6 @@ pub fn plan_after(links: Links, is_there: [Bool], is_wanted: [Bool]) -> List<Ste
       times_linked(steps, a, b) == Int(
         links.joins(a, b) and is_added[a] and is_added[b] and not (is_there[a] and is_there[b])
       )
-    }
-
-    invariant every done, step in steps {
-      every other in step.through { is_there.get(other) == true or order[..done].has(other) }
     }
 
     invariant every done, step in steps { goes_through_all(links, is_there, order[..done], step) }
@@ -202,11 +163,6 @@ fn choose_order(links: Links, is_there: [Bool], is_wanted: [Bool]) -> List<Size>
   claim result.size == is_wanted.count(wanted => wanted)
   claim every ring in result { ring < links.partners.size }
   claim every ring, wanted in is_wanted { result.count_of(ring) == Int(wanted) }
-  claim every at, ring in result {
-    touches(links, is_there, result[..at], ring)
-      or is_stuck(links, is_there, is_wanted, result[..at])
-  }
-
   claim every at, ring in result { is_next(links, is_there, is_wanted, result[..at], ring) }
 
   var order = List<Size>(), is_waiting = copy is_wanted, within_reach = Heap<Size>()
@@ -264,12 +220,8 @@ spec fn is_on_course(
     and (every ring in within_reach {
       ring < is_wanted.size and touches(links, is_there, order, ring)
     })
-    and (every ring, waiting in is_waiting {
+    and every ring, waiting in is_waiting {
       if waiting and touches(links, is_there, order, ring) { within_reach.has(ring) }
-    })
-    and every at, ring in order {
-      touches(links, is_there, order[..at], ring)
-        or is_stuck(links, is_there, is_wanted, order[..at])
     }
 }
 

@@ -6,7 +6,9 @@ fn linked(ring_count: Size, pairs: [(Int, Int)]) -> Links {
   links
 }
 
-fn plan_all(links: Links) -> List<Step> { plan(links, List.filled(links.partners.size, true)) }
+fn plan_all(links: Links) -> List<Step> {
+  plan(links, nothing_woven(links), List.filled(links.partners.size, true))
+}
 
 fn outline(steps: [Step]) -> Text { steps.map(step => "{step.ring}{step.through}").join(" ") }
 
@@ -26,14 +28,14 @@ test "a ring that's left out isn't added, and what it joined falls apart" {
   stays = [false, true, false, true, true]
   var links = linked(5, [(0, 1), (1, 2), (2, 3), (3, 4)])
   links.keep_among(stays)
-  expect outline(plan(links, stays)) == "1[] 3[] 4[3]"
+  expect outline(plan(links, nothing_woven(links), stays)) == "1[] 3[] 4[3]"
 }
 
 // Plans the rings from `first` up to `end`, when those before them are woven.
 fn plan_range(links: Links, first: Int, end: Int) -> List<Step> {
   is_there = List.filled_by(links.partners.size, ring => ring < first)
   is_wanted = List.filled_by(links.partners.size, ring => first <= ring < end)
-  plan_after(links, is_there, is_wanted)
+  plan(links, is_there, is_wanted)
 }
 
 test "rings that go through earlier work come before a loose one" {

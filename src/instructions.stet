@@ -45,23 +45,9 @@ pub type Instructions {
   claim @links.partners.size == @stays.size
   claim every a: Size, b: Size { @links.joins(a, b) == @fabric.is_linked_among(a, b, @stays) }
 
-  // The list adds each ring that stays once, and no other.
-  claim @steps.size == @stays.count(kept => kept)
-  claim every step in @steps { step.ring < @fabric.rings.size }
-  claim every ring, kept in @stays { @steps.map(step => step.ring).count_of(ring) == Int(kept) }
-
-  // It makes each of the chart's links between two of them once, and no other.
-  claim every a: Size, b: Size {
-    assembly.times_linked(@steps, a, b) == Int(@fabric.is_linked_among(a, b, @stays))
-  }
-
-  // It only sends a ring through rings that are there already.
-  claim every at, step in @steps {
-    every other in step.through { @steps[..at].any(earlier => earlier.ring == other) }
-  }
-
-  // It takes the rings in reading order wherever it can.
-  claim assembly.is_in_order(@links, List.filled(@stays.size, false), @stays, @steps)
+  // The steps weave the rings that stay, from nothing. Every list is printed from a Section, whose
+  // claims spell this out.
+  claim assembly.is_plan(@links, assembly.nothing_woven(@links), @stays, @steps)
 
 pub data Refusal { mistakes: List<Mistake> }
 
@@ -90,13 +76,6 @@ pub fn work_out(chart: Chart, piece: Piece, choice: layout.Choice) -> Instructio
 
   claim if fails Refusal { mistakes } { mistakes.size > 0 }
 
-  // The steps are in the order that `plan` gives.
-  claim if succeeds {
-    result.steps == assembly.plan(result.links, result.stays) and every a: Size, b: Size {
-      result.links.joins(a, b) == result.fabric.is_linked_among(a, b, result.stays)
-    }
-  }
-
   grid = layout.lay_out(chart, piece, choice) catch e { fail Refusal { mistakes: [e] } }
   fabric = Fabric(chart, grid)
   proof counts_all_rings(fabric, piece, choice)
@@ -121,7 +100,7 @@ pub fn work_out(chart: Chart, piece: Piece, choice: layout.Choice) -> Instructio
   if not stays.has(true) { fail Refusal { mistakes: [no_rings(piece, fabric)] } }
 
   warnings = never_made.warnings(fabric)
-  steps = Frozen.of(assembly.plan(links, stays))
+  steps = Frozen.of(assembly.plan(links, assembly.nothing_woven(links), stays))
   Instructions { name: piece.name.text, fabric, stays, links, steps, warnings }
 }
 

@@ -1,6 +1,6 @@
 // The rows that a run prints, for a maker who has woven those above them. Without `--rows`, that's
 // all of them.
-import ./assembly { Step }
+import ./assembly { Step, times_added, times_linked }
 import ./instructions { Instructions }
 
 part proofs/section
@@ -29,6 +29,7 @@ pub Rows is FromText {
 
 pub data PastLastRow { height: Size }
 
+// Every list is printed from one of these, so its claims are the rules that a maker can rely on.
 pub type Section {
   pub readonly whole: Instructions,
   pub readonly rows: Rows,
@@ -52,7 +53,7 @@ pub type Section {
 
   // It makes each link whose lower ring is in these rows once, and no other.
   claim every a: Size, b: Size {
-    assembly.times_linked(@steps, a, b) == Int(
+    times_linked(@steps, a, b) == Int(
       @whole.fabric.is_linked_among(a, b, @whole.stays)
         and @rows.first <= max(@whole.fabric.row(a), @whole.fabric.row(b)) <= @rows.last
     )
@@ -65,6 +66,14 @@ pub type Section {
         or @steps[..at].any(earlier => earlier.ring == other)
     }
   }
+
+  // It takes the rings in reading order wherever it can. `starts_a_part_only_when_stuck` follows.
+  claim assembly.is_in_order(
+    @whole.links,
+    rings_in_rows(@whole, 1, @rows.first - 1),
+    rings_in_rows(@whole, @rows.first, @rows.last),
+    @steps,
+  )
 
   // All the rows together have the whole list.
   claim if @rows == all_rows(@whole) { @rings_above == 0 and @steps == @whole.steps }
@@ -88,6 +97,25 @@ spec fn is_stretch_of(whole: [Step], start: Size, steps: [Step]) -> Bool {
   start + steps.size <= whole.size and every at, step in steps { step == whole[start + at] }
 }
 
+// I'm only told to start a separate part when no ring that's still to be added, in these rows, goes
+// through the work so far.
+pub proof fn starts_a_part_only_when_stuck(section: Section, at: Size, woven: Size, next: Size) {
+  spec whole = section.whole
+  spec added = section.steps.map(step => step.ring)
+
+  require at < section.steps.size, section.steps[at].through.is_empty()
+  require stays_in(whole, woven, 1, section.rows.first - 1) or added[..at].has(woven)
+  require stays_in(whole, next, section.rows.first, section.rows.last), not added[..at].has(next)
+
+  claim not whole.fabric.is_linked(woven, next)
+
+  is_above = rings_in_rows(whole, 1, section.rows.first - 1)
+  is_wanted = rings_in_rows(whole, section.rows.first, section.rows.last)
+  assembly.loose_ring_is_last_resort(whole.links, is_above, is_wanted, section.steps, at, next)
+  prove not whole.links.joins(woven, next)
+  prove whole.stays.get(woven) == true
+}
+
 // Where I break off for the night makes no difference: two evenings, one below the other, add the
 // rings and make the links that one long evening would, and no step's number is skipped or
 // repeated.
@@ -101,15 +129,11 @@ pub proof fn evenings_add_up(upper: Section, lower: Section, both: Section) {
   }
 
   claim every a: Size, b: Size {
-    assembly.times_linked(upper.steps, a, b) + assembly.times_linked(lower.steps, a, b)
-      == assembly.times_linked(both.steps, a, b)
+    times_linked(upper.steps, a, b) + times_linked(lower.steps, a, b)
+      == times_linked(both.steps, a, b)
   }
 
   counts_rows(both.whole, upper.rows, both.whole.stays.size)
-}
-
-spec fn times_added(steps: [Step], ring: Size) -> Int {
-  steps.map(step => step.ring).count_of(ring)
 }
 
 spec fn stays_in(whole: Instructions, ring: Int, first_row: Int, last_row: Int) -> Bool {
@@ -128,20 +152,6 @@ pub fn Section.new(take whole: Instructions, range: Rows?) -> Section {
   claim if fails PastLastRow { height } { height == (old whole).fabric.grid.height }
   claim if succeeds { identical(result.whole, old whole) and result.rows == asked }
 
-  // A ring is only left loose when none that's still to be added goes through the work so far.
-  claim if succeeds {
-    every at, step in result.steps {
-      if step.through.is_empty() {
-        assembly.is_stuck(
-          result.whole.links,
-          rings_in_rows(result.whole, 1, asked.first - 1),
-          rings_in_rows(result.whole, asked.first, asked.last),
-          result.steps.map(each => each.ring)[..at],
-        )
-      }
-    }
-  }
-
   rows = range else all_rows(whole)
   height = whole.fabric.grid.height
   if rows.last > height { fail PastLastRow { height } }
@@ -149,14 +159,21 @@ pub fn Section.new(take whole: Instructions, range: Rows?) -> Section {
   names_its_rows = range is not none
   if rows == all_rows(whole) {
     steps = whole.steps
+    proof assembly.goes_through_earlier(
+      whole.links,
+      assembly.nothing_woven(whole.links),
+      whole.stays,
+      steps,
+    )
     return Section { whole, rows, names_its_rows, rings_above: 0, steps }
   }
 
   // These steps can't be picked out of the whole list, where a ring may wait for a lower row.
   is_above = rings_in_rows(whole, 1, rows.first - 1)
   is_wanted = rings_in_rows(whole, rows.first, rows.last)
-  steps = assembly.plan_after(whole.links, is_above, is_wanted)
+  steps = assembly.plan(whole.links, is_above, is_wanted)
   rings_above = is_above.count(above => above)
+  proof assembly.goes_through_earlier(whole.links, is_above, is_wanted, steps)
   proof follows_whole_list(whole, rows, is_above, is_wanted, steps, rings_above)
   Section { whole, rows, names_its_rows, rings_above, steps: Frozen.of(steps) }
 }
@@ -184,6 +201,8 @@ pub fn Section.is_in_step(self) -> Bool {
       @whole.steps[..@rings_above].any(step => step.ring == ring)
         == stays_in(@whole, ring, 1, @rows.first - 1)
     }
+  } by {
+    weaves_rows_above(@whole, @rows, @rings_above, @steps.size)
   }
 
   if @rows == all_rows(@whole) { return true }

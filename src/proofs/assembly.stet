@@ -1,5 +1,39 @@
 part of assembly
 
+pub proof fn goes_through_earlier(
+  links: Links,
+  is_there: [Bool],
+  is_wanted: [Bool],
+  steps: [Step],
+) {
+  require is_in_order(links, is_there, is_wanted, steps)
+  claim every at, step in steps {
+    every other in step.through {
+      is_there.get(other) == true or steps[..at].any(earlier => earlier.ring == other)
+    }
+  }
+}
+
+pub proof fn loose_ring_is_last_resort(
+  links: Links,
+  is_there: [Bool],
+  is_wanted: [Bool],
+  steps: [Step],
+  at: Size,
+  next: Size,
+) {
+  require is_in_order(links, is_there, is_wanted, steps)
+  require at < steps.size, steps[at].through.is_empty()
+
+  spec added = steps.map(step => step.ring)[..at]
+
+  require is_wanted.get(next) == true, not added.has(next)
+
+  claim not touches(links, is_there, added, next)
+
+  prove not touches(links, is_there, added, steps[at].ring)
+}
+
 // If a whole list adds just the rings that are there, and then some that are wanted, a list for the
 // wanted ones has the same first `count` steps from that point.
 pub proof fn lists_agree(
@@ -14,7 +48,7 @@ pub proof fn lists_agree(
 ) {
   require are_apart(links, is_there, is_wanted), stays.size == is_wanted.size
   require count <= steps.size, start + steps.size <= whole.size
-  require is_in_order(links, List.filled(stays.size, false), stays, whole)
+  require is_in_order(links, nothing_woven(links), stays, whole)
   require is_in_order(links, is_there, is_wanted, steps)
   require every ring: Size {
     (is_there.get(ring) == true) == whole.map(step => step.ring)[..start].has(ring)
@@ -37,7 +71,7 @@ pub proof fn lists_agree(
   if count > 0 {
     at = count - 1
     lists_agree(links, stays, whole, is_there, is_wanted, steps, start, at)
-    nothing = List.filled(stays.size, false)
+    nothing = nothing_woven(links)
     rings = steps.map(step => step.ring)
     all = whole.map(step => step.ring)
     prove not rings[..at].has(rings[at])

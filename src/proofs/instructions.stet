@@ -40,7 +40,6 @@ proof fn counts_all_rings(fabric: Fabric, piece: Piece, choice: layout.Choice) {
 proof fn has_links_that_stay(fabric: Fabric, links: Links, stays: [Bool]) {
   require links.partners.size == fabric.rings.size, stays.size == fabric.rings.size
   require every a: Size, b: Size { links.joins(a, b) == fabric.is_linked_among(a, b, stays) }
-  claim assembly.is_trimmed(links, stays)
   claim every ring, others in links.partners {
     others.size == if stays[ring] { fabric.links_among(ring, stays) } else { 0 }
   } by {

@@ -11,10 +11,8 @@ proof fn follows_whole_list(
   require is_above.size == whole.stays.size, is_wanted.size == whole.stays.size
   require every ring, is_in in is_above { is_in == stays_in(whole, ring, 1, rows.first - 1) }
   require every ring, is_in in is_wanted { is_in == stays_in(whole, ring, rows.first, rows.last) }
-  require above == is_above.count(is_in => is_in), steps.size == is_wanted.count(is_in => is_in)
-  require every step in steps { step.ring < is_wanted.size }
-  require every ring, wanted in is_wanted { times_added(steps, ring) == Int(wanted) }
-  require assembly.is_in_order(whole.links, is_above, is_wanted, steps)
+  require above == is_above.count(is_in => is_in)
+  require assembly.is_plan(whole.links, is_above, is_wanted, steps)
   claim if keeps_step(whole, rows, above, steps.size) { is_stretch_of(whole.steps, above, steps) }
 
   if keeps_step(whole, rows, above, steps.size) {
