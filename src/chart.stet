@@ -22,9 +22,11 @@ pub fn Chart.fit_note(self, size: RingSize, row: Size) -> Note {
   }
 }
 
-// A tile has either rings and links, and then it fills one cell of a piece, or rows of other tiles.
-// Those come before it in the chart, so no tile contains itself. Only the tile named `.` has
-// neither, and it fills one cell with nothing.
+pub type TileKind =
+  | rings   // Fills one cell with its rings and links.
+  | empty   // Fills one cell with nothing. Only the tile named `.` is of this kind.
+  | nested  // Has rows of tiles that come before it in the chart, so no tile contains itself.
+
 pub type Tile {
   pub readonly name: Word,
   pub readonly rings: List<Ring> = [],
@@ -42,6 +44,14 @@ pub type Tile {
   claim every link in @links { can_link(@rings, link) }
 
 pub fn Tile.new(take name: Word) -> Tile { Tile { name } }
+
+// The parser refuses a tile that has both rings and rows.
+pub fn Tile.kind(self) -> TileKind {
+  claim (result is :nested) == (@rows.size > 0)
+  claim (result is :empty) == (@rows.size == 0 and @rings.size == 0)
+
+  if not @rows.is_empty() { :nested } else if @rings.is_empty() { :empty } else { :rings }
+}
 
 pub fn Tile.find_ring(self, name: Str) -> Size? {
   claim (result is none) == every ring in @rings { ring.name.text != name }

@@ -17,7 +17,7 @@ pub type Fabric {
   first_rings: List<Size>,  // The number of each cell's first ring.
 }
   claim @first_rings.size == @grid.tiles.size
-  claim every tile in @grid.tiles { tile < @chart.tiles.size }
+  claim is_unrolled(@chart, @grid)
 
   // The numbers go in reading order.
   claim every cell in 0..=@grid.tiles.size {
@@ -39,7 +39,13 @@ pub type Fabric {
       and ring == @first_rings[placed.cell] + placed.position
   }
 
+// Says whether each cell has one of the chart's tiles, and none that's nested.
+pub spec fn is_unrolled(chart: Chart, grid: Grid) -> Bool {
+  every tile in grid.tiles { tile < chart.tiles.size and chart.tiles[tile].rows.size == 0 }
+}
+
 pub fn Fabric.new(take chart: Chart, take grid: Grid) -> Fabric {
+  proved require is_unrolled(chart, grid)
   claim identical(result.chart, old chart) and result.grid == old grid
 
   // Each ring of each cell has exactly one number.
@@ -80,7 +86,7 @@ pub fn Fabric.tile(self, cell: Size) -> read Tile {
 pub fn Fabric.is_empty_cell(self, cell: Size) -> Bool {
   claim result == (@chart.tiles[@grid.tiles[cell]].rings.size == 0)
 
-  @tile(cell).rings.is_empty()
+  @tile(cell).kind() is :empty
 }
 
 // Returns the number of the cell's first ring, and the number after its last.
@@ -174,12 +180,14 @@ pub spec fn Fabric.is_unmet(self, cell: Size, link: Link) -> Bool {
 pub type Landing =
   | joins(Size, Size)  // The numbers of the two rings.
   | unmet(Size)        // The cell next door, which has no ring of that name.
-  | border             // The piece's outer border, or the edge of an empty cell.
+  | outer_border
+  | empty_cell
 
 pub fn Fabric.landing(self, cell: Size, link: Link) -> Landing {
   proved require cell < @grid.tiles.size and link.from < @tile(cell).rings.size
-  claim (result is :border)
-    == if @grid.neighbor(cell, link.direction) is some(next) { @is_empty_cell(next) } else { true }
+  claim (result is :outer_border) == (@grid.neighbor(cell, link.direction) is none)
+  claim (result is :empty_cell)
+    == (@grid.neighbor(cell, link.direction) is some(next) and @is_empty_cell(next))
   claim (result is :unmet(_)) == @is_unmet(cell, link)
   claim if result is :unmet(next) { @grid.neighbor(cell, link.direction) == next }
 
@@ -189,9 +197,9 @@ pub fn Fabric.landing(self, cell: Size, link: Link) -> Landing {
     if @leads(link, a, b) and @rings[a].cell == cell { result == :joins(a, b) }
   }
 
-  next = @grid.neighbor(cell, link.direction) else return :border
+  next = @grid.neighbor(cell, link.direction) else return :outer_border
   position = @tile(next).find_ring(link.to) else {
-    return if @is_empty_cell(next) { :border } else { :unmet(next) }
+    return if @is_empty_cell(next) { :empty_cell } else { :unmet(next) }
   }
 
   :joins(@first_rings[cell] + link.from, @first_rings[next] + position)

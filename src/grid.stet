@@ -1,4 +1,4 @@
-// A piece that's laid out: a rectangle of cells, each with one tile of rings.
+// A piece that's laid out: a rectangle of cells, each with a tile of rings or empty.
 import ./chart { Direction, Seams }
 
 // Cells are numbered in reading order, and `tiles` has each one's position in the chart's tiles.

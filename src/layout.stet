@@ -81,9 +81,11 @@ pub fn lay_out(chart: Chart, piece: Piece, choice: Choice) -> Grid {
 fn has_empty_cells(chart: Chart, piece: Piece) -> Bool {
   var has_some = List<Bool>()  // For each tile so far.
   for tile in chart.tiles {
-    has_some.push(
-      if tile.rows.is_empty() { tile.rings.is_empty() } else { uses_any(tile.rows, has_some) }
-    )
+    has_some.push(match tile.kind() {
+      :rings => false
+      :empty => true
+      :nested => uses_any(tile.rows, has_some)
+    })
   }
 
   uses_any(piece.rows, has_some)
@@ -129,13 +131,13 @@ fn unroll(chart: Chart, piece: Piece, choice: Choice, extents: [Extent], extent:
         == (covering(waiting, extents, y, x) else spot_of(next, extents, y, x))
     }
 
-    rows = chart.tiles[next.tile].rows
-    if rows.is_empty() {
+    tile = chart.tiles[next.tile]
+    if tile.kind() is :nested {
+      place_rows(edit waiting, tile.rows, next.top, next.left, extents, choice)
+    } else {
       prove covering(before, extents, next.top, next.left) is not none
       prove next.left < width
       tiles[next.top * width + next.left] = next.tile
-    } else {
-      place_rows(edit waiting, rows, next.top, next.left, extents, choice)
     }
   }
 
@@ -157,11 +159,10 @@ fn measure_tiles(tiles: [Tile], choice: Choice) -> List<Extent> {
   for done, tile in tiles {
     invariant shapes.extents_of(tiles[..done], choice) == extents[..]
 
-    if tile.rows.is_empty() {
-      extents.push(Extent { width: 1, height: 1 })
-    } else {
-      extents.push(measure(tile.rows, extents, choice))
-    }
+    extents.push(match tile.kind() {
+      :rings | :empty => Extent { width: 1, height: 1 }
+      :nested => measure(tile.rows, extents, choice)
+    })
   }
 
   extents
@@ -256,11 +257,11 @@ fn count_rings(chart: Chart, piece: Piece, choice: Choice, extents: [Extent]) ->
     invariant counts.size == done and are_counted(counts, chart.tiles, extents, choice)
 
     proof counts_tile(done, counts, chart.tiles, extents, choice)
-    if tile.rows.is_empty() {
-      counts.push(max(tile.rings.size, 1))  // An empty cell takes memory too.
-    } else {
-      counts.push(count_rows(tile.rows, counts, choice))
-    }
+    counts.push(match tile.kind() {
+      :rings => tile.rings.size
+      :empty => 1
+      :nested => count_rows(tile.rows, counts, choice)
+    })
   }
 
   proof counts_piece(chart, piece, counts, extents, choice)

@@ -51,9 +51,9 @@ pub fn warnings(fabric: Fabric) -> List<Warning> {
         is_made(fabric, tile, earlier) or found.has(earlier.at)
       }
 
-      if not found.has(link.at) and not meets_its_ring(fabric, tile, cells, link) {
+      if not found.has(link.at) and losses(fabric, tile, cells, link) is some(lost) {
         prove is_never_made(fabric, link.at)
-        found[link.at] = warning(fabric, cells, link)
+        found[link.at] = warning(link, lost)
       }
     }
   }
@@ -65,16 +65,26 @@ spec fn are_copies(fabric: Fabric, tile: Size, cells: [Size]) -> Bool {
   every cell: Size { cells.has(cell) == (fabric.grid.tiles.get(cell) == tile) }
 }
 
-fn meets_its_ring(fabric: Fabric, tile: Size, cells: [Size], link: Link) -> Bool {
+// Where some of a link's copies are left off.
+data Losses { at_border: Bool = false, at_empty_cell: Bool = false }
+
+// Returns none if any copy meets its ring.
+fn losses(fabric: Fabric, tile: Size, cells: [Size], link: Link) -> Losses? {
   proved require are_copies(fabric, tile, cells)
   proved require tile < fabric.chart.tiles.size and fabric.chart.tiles[tile].links.has(link)
-  claim result == is_made(fabric, tile, link)
+  claim (result is none) == is_made(fabric, tile, link)
 
+  var lost = Losses {}
   for cell in cells {
-    if fabric.landing(cell, link) is :joins(_, _) { return true }
+    match fabric.landing(cell, link) {
+      :joins(_, _) => return none
+      :outer_border => lost.at_border = true
+      :empty_cell => lost.at_empty_cell = true
+      :unmet(_) => {}  // Such a piece is refused, and gets no warnings.
+    }
   }
 
-  false
+  lost
 }
 
 fn cells_of_each_tile(fabric: Fabric) -> List<List<Size>> {
@@ -95,14 +105,11 @@ fn cells_of_each_tile(fabric: Fabric) -> List<List<Size>> {
   cells
 }
 
-fn warning(fabric: Fabric, cells: [Size], link: Link) -> Warning {
-  crossing = cells.count(cell => fabric.grid.neighbor(cell, link.direction) is none)
-  reason = if crossing == cells.size {
-    "crosses the outer border"
-  } else if crossing == 0 {
-    "points into an empty cell"
-  } else {
-    "crosses the outer border or points into an empty cell"
+fn warning(link: Link, lost: Losses) -> Warning {
+  reason = match (lost.at_border, lost.at_empty_cell) {
+    (true, false) => "crosses the outer border"
+    (true, true) => "crosses the outer border or points into an empty cell"
+    (false, _) => "points into an empty cell"
   }
 
   Warning { at: link.at, message: "this link is never made, since every copy of it {reason}" }

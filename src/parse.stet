@@ -156,7 +156,7 @@ fn Parser.tile(edit self, edit heading: Line) {
     }
   }
 
-  if tile.rings.is_empty() and tile.rows.is_empty() { fail empty_block(name) }
+  if tile.kind() is :empty { fail empty_block(name) }
 
   @tiles.define(name)
   @chart.tiles.push(tile)
@@ -270,7 +270,7 @@ fn Parser.row(edit self, edit line: Line, keyword: Word, block: Block) -> Row {
   }
 }
 
-// An empty cell is a tile with no rings, which the chart's first `.` defines.
+// The chart's first `.` defines the tile for an empty cell.
 fn Parser.tile_name(edit self, edit line: Line) -> Word {
   wanted = "a tile's name"
   if not line.is_at(".") { return line.name(wanted) }

@@ -137,9 +137,10 @@ pub spec fn spot_in_rows(
   spot_in_runs(last.runs, extents, choice, (row - start) % height, column)
 }
 
-// Goes down through nested tiles to the tile of rings.
+// Goes down through nested tiles to the one that fills the cell, with rings or with nothing.
 pub spec fn innermost(spot: Spot, tiles: [Tile], extents: [Extent], choice: Choice) -> Size? {
   decreases spot.tile
+  claim if result is some(tile) { tile < tiles.size and tiles[tile].rows.size == 0 }
 
   rows = (try tiles.get(spot.tile)).rows
   if rows.is_empty() { return spot.tile }
@@ -147,7 +148,7 @@ pub spec fn innermost(spot: Spot, tiles: [Tile], extents: [Extent], choice: Choi
   if inner.tile < spot.tile { innermost(inner, tiles, extents, choice) } else { none }
 }
 
-// Returns the tile of rings that the chart puts in a cell of the piece.
+// Returns the tile that the chart puts in a cell of the piece, which is never a nested one.
 pub spec fn tile_at(chart: Chart, piece: Piece, choice: Choice, row: Int, column: Int) -> Size? {
   extents = try extents_of(chart.tiles, choice)
   innermost(
