@@ -78,7 +78,7 @@ pub fn work_out(chart: Chart, piece: Piece, choice: layout.Choice) -> Instructio
 
   grid = layout.lay_out(chart, piece, choice) catch e { fail Refusal { mistakes: [e] } }
   fabric = Fabric(chart, grid)
-  proof counts_all_rings(fabric, piece, choice)
+  proof counts_the_load(fabric, piece, choice)
   tube.check_girth(fabric) catch e { fail Refusal { mistakes: [e] } }
   var links = fabric.link_up()
   stays = trim.rings_that_stay(fabric, links)

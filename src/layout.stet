@@ -4,7 +4,7 @@ import ./grid { Grid }
 import ./mistakes { Mistake, Note, Span }
 import ./shapes { Spot }
 
-part proofs/layout, proofs/ring_count
+part proofs/layout, proofs/load
 
 // The size that the maker asked for.
 pub data Choice { width: Repeats? = none, height: Repeats? = none }
@@ -51,27 +51,28 @@ pub data Extent { width: Size, height: Size } where width >= 1, height >= 1
 // No list can be longer than this.
 const max_cells = 1 << 48
 
-// A larger piece is most likely a slip in the size, and could use up the memory.
-const max_rings = 5_000_000
+// A piece's load is its rings, before any is left out, and one for each empty cell, which takes
+// memory too. A larger load is most likely a slip in the size, and could use up the memory.
+const max_load = 5_000_000
 
 // A tile, and the cell of its top left corner.
 data Placement { tile: Size, top: Size, left: Size }
 
 pub fn lay_out(chart: Chart, piece: Piece, choice: Choice) -> Grid {
-  // It's refused only for its shape, for a size that's missing or unused, or for too many rings.
+  // It's refused only for its shape, for a size that's missing or unused, or for its load.
   claim succeeds == shapes.can_lay_out(chart, piece, choice)
   claim if succeeds { shapes.is_laid_out(result, chart, piece, choice) }
 
   choice.check_used(piece)
   extents = measure_tiles(chart.tiles, choice)
   extent = measure(piece.rows, extents, choice)
-  rings = count_rings(chart, piece, choice, extents)
-  if rings > max_rings {
+  load = count_load(chart, piece, choice, extents)
+  if load > max_load {
     counting = if has_empty_cells(chart, piece) { ", counting each empty cell as one" } else { "" }
     fail Mistake {
       at: piece.name.at,
-      message: "this piece would have {rings.text().with_commas()} rings{counting}, and the limit "
-        + "is {max_rings.with_commas()}",
+      message: "this piece would have {load.text().with_commas()} rings{counting}, and the limit "
+        + "is {max_load.with_commas()}",
     }
   }
 
@@ -97,7 +98,7 @@ fn uses_any(rows: [Row], is_marked: [Bool]) -> Bool {
 
 // This is the first step whose time and memory grow with the piece.
 fn unroll(chart: Chart, piece: Piece, choice: Choice, extents: [Extent], extent: Extent) -> Grid {
-  proved require shapes.ring_count(chart, piece, choice) <= 5_000_000
+  proved require shapes.piece_load(chart, piece, choice) <= 5_000_000
   proved require shapes.extents_of(chart.tiles, choice) == extents
   proved require shapes.piece_extent(chart, piece, choice) == extent
   claim succeeds and shapes.is_laid_out(result, chart, piece, choice)
@@ -245,15 +246,15 @@ fn too_large(at: Span) -> Mistake {
 fn cells(count: Size) -> Text { count.with_noun("cell") }
 
 // An i128 is enough, since there are at most `max_cells` cells, each with a list of rings.
-fn count_rings(chart: Chart, piece: Piece, choice: Choice, extents: [Extent]) -> i128 {
+fn count_load(chart: Chart, piece: Piece, choice: Choice, extents: [Extent]) -> i128 {
   proved require shapes.extents_of(chart.tiles, choice) == extents
   proved require shapes.piece_extent(chart, piece, choice) is not none
-  claim succeeds and result == shapes.ring_count(chart, piece, choice)
+  claim succeeds and result == shapes.piece_load(chart, piece, choice)
 
   proof all_measured(chart.tiles, extents, choice)
   var counts = List<i128>()
   for done, tile in chart.tiles {
-    // Each count so far is the number of rings in that tile's cells.
+    // Each count so far is the load of that tile's cells.
     invariant counts.size == done and are_counted(counts, chart.tiles, extents, choice)
 
     proof counts_tile(done, counts, chart.tiles, extents, choice)
@@ -268,7 +269,7 @@ fn count_rings(chart: Chart, piece: Piece, choice: Choice, extents: [Extent]) ->
   count_rows(piece.rows, counts, choice)
 }
 
-// `counts` has the number of rings in each tile that the rows use.
+// `counts` has the load of each tile that the rows use.
 fn count_rows(rows: [Row], counts: [i128], choice: Choice) -> i128 {
   proved require are_chosen(rows, choice)
   claim succeeds and result == total_of(rows, counts, choice)

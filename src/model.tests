@@ -47,8 +47,8 @@ fn picture_of(sample: Sample) -> Picture {
   paste(sample.pieces[sample.wanted].rows, pictures)
 }
 
-// Counts each empty cell as one ring. Returns none if the piece is misshapen.
-pub fn ring_count(sample: Sample) -> Int? {
+// Counts the rings, and one for each empty cell. Returns none if the piece is misshapen.
+pub fn load_of(sample: Sample) -> Int? {
   picture = picture_of(sample) catch _ { return none }
   tiles = picture.flat_map(line => line.map(tile => sample.tiles[tile]))
   tiles.sum(tile => Int(tile.rings.size)) + tiles.count(tile => tile.is_empty_cell())

@@ -168,30 +168,24 @@ pub spec fn is_laid_out(grid: Grid, chart: Chart, piece: Piece, choice: Choice) 
     }
 }
 
-// Counts the piece's rings cell by cell, as the limit does: before any is left out, and with each
-// empty cell as one.
-pub spec fn ring_count(chart: Chart, piece: Piece, choice: Choice) -> Int {
+// The load is what the limit counts: the rings, before any is left out, and one for each empty
+// cell. This adds it up cell by cell.
+pub spec fn piece_load(chart: Chart, piece: Piece, choice: Choice) -> Int {
   extent = piece_extent(chart, piece, choice) else return 0
   range_list(0, extent.width * extent.height)
-    .sum(cell => rings_in_cell(chart, piece, choice, extent.width, cell))
+    .sum(cell => cell_load(chart, piece, choice, extent.width, cell))
 }
 
-pub spec fn rings_in_cell(
-  chart: Chart,
-  piece: Piece,
-  choice: Choice,
-  width: Int,
-  cell: Int,
-) -> Int {
+pub spec fn cell_load(chart: Chart, piece: Piece, choice: Choice, width: Int, cell: Int) -> Int {
   if width < 1 { return 0 }
-  rings_of(tile_at(chart, piece, choice, cell / width, cell % width), chart.tiles)
+  load_of(tile_at(chart, piece, choice, cell / width, cell % width), chart.tiles)
 }
 
-pub spec fn rings_of(tile: Size?, tiles: [Tile]) -> Int {
+pub spec fn load_of(tile: Size?, tiles: [Tile]) -> Int {
   at = tile else return 0
   max(tiles.get(at)?.rings.size else 0, 1)
 }
 
 pub spec fn can_lay_out(chart: Chart, piece: Piece, choice: Choice) -> Bool {
-  piece_extent(chart, piece, choice) is not none and ring_count(chart, piece, choice) <= 5_000_000
+  piece_extent(chart, piece, choice) is not none and piece_load(chart, piece, choice) <= 5_000_000
 }

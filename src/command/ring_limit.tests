@@ -59,11 +59,11 @@ test "too many rings come after a piece's shape, and before its other mistakes" 
     with scenarios {
   sample = mixed_wire_sample(seed, is_shaped: each(false, true))
   counting = if model.has_empty_cells(sample) { ", counting each empty cell as one" } else { "" }
-  rings = model.ring_count(sample)
-  scale = 5_000_000 / (rings else 1) + 1
+  load = model.load_of(sample)
+  scale = 5_000_000 / (load else 1) + 1
   with_tool(() => {
     ran = run_command("- --piece tall", input: sample.with_tall_piece(scale))
-    if rings is some(count) {
+    if load is some(count) {
       heading = "<stdin>:{sample.lines.size + 1}:7: error: this piece would have "
         + "{(count * scale).with_commas()} rings{counting}, and the limit is 5,000,000\n"
       expect is_refused(ran, heading) and ran.stderr.lines().size == 3

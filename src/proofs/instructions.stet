@@ -24,16 +24,16 @@ pub proof fn counts_each_ring(made: Instructions, size: Size) {
   counts_sizes(made.fabric, size, made.fabric.grid.tiles.size)
 }
 
-proof fn counts_all_rings(fabric: Fabric, piece: Piece, choice: layout.Choice) {
+proof fn counts_the_load(fabric: Fabric, piece: Piece, choice: layout.Choice) {
   require shapes.is_laid_out(fabric.grid, fabric.chart, piece, choice)
   claim fabric.rings.size + fabric.empty_cell_count()
-    == shapes.ring_count(fabric.chart, piece, choice)
+    == shapes.piece_load(fabric.chart, piece, choice)
 
   cells = fabric.grid.tiles
   tiles = fabric.chart.tiles
   prove fabric.rings.size == cells.sum(tile => Int(tiles[tile].rings.size))
   prove fabric.rings.size + fabric.empty_cell_count()
-    == cells.sum(tile => shapes.rings_of(tile, tiles))
+    == cells.sum(tile => shapes.load_of(tile, tiles))
 }
 
 // Judging the fit by `links` is judging it on the rings that stay.

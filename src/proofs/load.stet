@@ -1,4 +1,4 @@
-// Shows that multiplying out the repeats gives the same number of rings as counting cell by cell.
+// Shows that multiplying out the repeats gives the same load as counting cell by cell.
 part of layout
 
 spec fn are_chosen(rows: [Row], choice: Choice) -> Bool {
@@ -20,20 +20,20 @@ spec fn total_of(rows: [Row], counts: [i128], choice: Choice) -> Int {
   rows.sum(row => shapes.repeats(row.count, choice) * row_total(row.runs, counts, choice))
 }
 
-spec fn rings_at(spot: Spot?, tiles: [Tile], extents: [Extent], choice: Choice) -> Int {
+spec fn load_at(spot: Spot?, tiles: [Tile], extents: [Extent], choice: Choice) -> Int {
   found = spot else return 0
-  shapes.rings_of(shapes.innermost(found, tiles, extents, choice), tiles)
+  shapes.load_of(shapes.innermost(found, tiles, extents, choice), tiles)
 }
 
-// These three count the rings along one line of cells.
+// These three count the load along one line of cells.
 spec fn tile_line(tile: Size, y: Int, tiles: [Tile], extents: [Extent], choice: Choice) -> Int {
   range_list(0, extents.get(tile)?.width else 0)
-    .sum(x => rings_at(Spot { tile, row: y, column: x }, tiles, extents, choice))
+    .sum(x => load_at(Spot { tile, row: y, column: x }, tiles, extents, choice))
 }
 
 spec fn runs_line(runs: [Run], y: Int, tiles: [Tile], extents: [Extent], choice: Choice) -> Int {
   range_list(0, shapes.width_of(runs, extents, choice))
-    .sum(x => rings_at(shapes.spot_in_runs(runs, extents, choice, y, x), tiles, extents, choice))
+    .sum(x => load_at(shapes.spot_in_runs(runs, extents, choice, y, x), tiles, extents, choice))
 }
 
 spec fn rows_line(
@@ -45,16 +45,16 @@ spec fn rows_line(
   choice: Choice,
 ) -> Int {
   range_list(0, width)
-    .sum(x => rings_at(shapes.spot_in_rows(rows, extents, choice, y, x), tiles, extents, choice))
+    .sum(x => load_at(shapes.spot_in_rows(rows, extents, choice, y, x), tiles, extents, choice))
 }
 
-spec fn tile_rings(tile: Size, tiles: [Tile], extents: [Extent], choice: Choice) -> Int {
+spec fn tile_load(tile: Size, tiles: [Tile], extents: [Extent], choice: Choice) -> Int {
   range_list(0, extents.get(tile)?.height else 0)
     .sum(y => tile_line(tile, y, tiles, extents, choice))
 }
 
 spec fn are_counted(counts: [i128], tiles: [Tile], extents: [Extent], choice: Choice) -> Bool {
-  every tile, count in counts { count == tile_rings(tile, tiles, extents, choice) }
+  every tile, count in counts { count == tile_load(tile, tiles, extents, choice) }
 }
 
 proof fn sum_shifted(start: Int, length: Int, whole: fn(Int) -> Int, one: fn(Int) -> Int) {
@@ -123,13 +123,13 @@ proof fn counts_line(runs: [Run], y: Int, tiles: [Tile], extents: [Extent], choi
     start,
     extents[last.tile].width,
     shapes.repeats(last.count, choice),
-    x => rings_at(shapes.spot_in_runs(runs, extents, choice, y, x), tiles, extents, choice),
-    x => rings_at(Spot { tile, row: y, column: x }, tiles, extents, choice),
+    x => load_at(shapes.spot_in_runs(runs, extents, choice, y, x), tiles, extents, choice),
+    x => load_at(Spot { tile, row: y, column: x }, tiles, extents, choice),
   )
   sum_same(
     range_list(0, start),
-    x => rings_at(shapes.spot_in_runs(runs, extents, choice, y, x), tiles, extents, choice),
-    x => rings_at(shapes.spot_in_runs(before, extents, choice, y, x), tiles, extents, choice),
+    x => load_at(shapes.spot_in_runs(runs, extents, choice, y, x), tiles, extents, choice),
+    x => load_at(shapes.spot_in_runs(before, extents, choice, y, x), tiles, extents, choice),
   )
 }
 
@@ -225,7 +225,7 @@ proof fn counts_tile(tile: Size, counts: [i128], tiles: [Tile], extents: [Extent
   require tile < tiles.size, counts.size == tile
 
   spec rows = tiles[tile].rows
-  claim tile_rings(tile, tiles, extents, choice)
+  claim tile_load(tile, tiles, extents, choice)
     == if rows.is_empty() {
       max(Int(tiles[tile].rings.size), 1)
     } else {
@@ -236,8 +236,8 @@ proof fn counts_tile(tile: Size, counts: [i128], tiles: [Tile], extents: [Extent
     width = extents[tile].width
     counts_rows(rows, width, counts, tiles, extents, choice)
     prove every y: Int, x: Int {
-      rings_at(Spot { tile, row: y, column: x }, tiles, extents, choice)
-        == rings_at(shapes.spot_in_rows(rows, extents, choice, y, x), tiles, extents, choice)
+      load_at(Spot { tile, row: y, column: x }, tiles, extents, choice)
+        == load_at(shapes.spot_in_rows(rows, extents, choice, y, x), tiles, extents, choice)
     }
 
     prove every y: Int {
@@ -257,12 +257,12 @@ proof fn counts_piece(
   require shapes.extents_of(chart.tiles, choice) == extents
   require shapes.piece_extent(chart, piece, choice) is not none
   require are_counted(counts, chart.tiles, extents, choice), counts.size == extents.size
-  claim shapes.ring_count(chart, piece, choice) == total_of(piece.rows, counts, choice)
+  claim shapes.piece_load(chart, piece, choice) == total_of(piece.rows, counts, choice)
 
   if shapes.piece_extent(chart, piece, choice) is some(extent) {
     counts_rows(piece.rows, extent.width, counts, chart.tiles, extents, choice)
     prove every y: Int, x: Int {
-      shapes.rings_of(shapes.tile_at(chart, piece, choice, y, x), chart.tiles) == rings_at(
+      shapes.load_of(shapes.tile_at(chart, piece, choice, y, x), chart.tiles) == load_at(
         shapes.spot_in_rows(piece.rows, extents, choice, y, x),
         chart.tiles,
         extents,
@@ -273,8 +273,8 @@ proof fn counts_piece(
     sum_by_lines(
       extent.width,
       extent.height,
-      cell => shapes.rings_in_cell(chart, piece, choice, extent.width, cell),
-      (y, x) => shapes.rings_of(shapes.tile_at(chart, piece, choice, y, x), chart.tiles),
+      cell => shapes.cell_load(chart, piece, choice, extent.width, cell),
+      (y, x) => shapes.load_of(shapes.tile_at(chart, piece, choice, y, x), chart.tiles),
       y => rows_line(piece.rows, extent.width, y, chart.tiles, extents, choice),
     )
   }
