@@ -1,25 +1,19 @@
 // Finds rings that are too tight for the wire of the rings that pass through them.
 import ./fabric { Fabric }
-import ./fit
 import ./links { Links }
 import ./mistakes { Mistake, Note, Span }
 
-fn dimensions(fabric: Fabric, ring: Size) -> fit.Dimensions {
-  claim fabric.size_of(ring) is some(size) and result == fabric.chart.sizes[size].dimensions
-
-  fabric.chart.sizes[fabric.ring(ring).size].dimensions
-}
-
 // The wire of two rings, or of just one if they're the same ring, in a Measure's units.
 pub spec fn side_by_side(fabric: Fabric, a: Size, b: Size) -> Int {
-  dimensions(fabric, a).wire.units + (if a == b { 0 } else { dimensions(fabric, b).wire.units })
+  fabric.size_of(a).dimensions.wire.units
+    + (if a == b { 0 } else { fabric.size_of(b).dimensions.wire.units })
 }
 
 // Says whether, of the rings that stay, any one or two that are linked with a ring fit inside it.
 pub spec fn lets_wires_through(fabric: Fabric, stays: [Bool]) -> Bool {
   every ring: Size, a: Size, b: Size {
     if fabric.is_linked_among(ring, a, stays) and fabric.is_linked_among(ring, b, stays) {
-      side_by_side(fabric, a, b) <= dimensions(fabric, ring).inner.units
+      side_by_side(fabric, a, b) <= fabric.size_of(ring).dimensions.inner.units
     }
   }
 }
@@ -32,13 +26,13 @@ fn room_needed(fabric: Fabric, rings: [Size]) -> i128 {
   var thickest = 0, second = 0
   for done, ring in rings {
     invariant 0 <= second <= thickest
-    invariant every a in rings[..done] { dimensions(fabric, a).wire.units <= thickest }
+    invariant every a in rings[..done] { fabric.size_of(a).dimensions.wire.units <= thickest }
     invariant thickest == 0
-      or any a in rings[..done] { dimensions(fabric, a).wire.units == thickest }
+      or any a in rings[..done] { fabric.size_of(a).dimensions.wire.units == thickest }
     invariant is_widest_pair(fabric, rings[..done], thickest + second)
 
     prove not rings[..done].has(ring)
-    wire = dimensions(fabric, ring).wire.units
+    wire = fabric.size_of(ring).dimensions.wire.units
     second = max(second, min(thickest, wire))
     thickest = max(thickest, wire)
   }
@@ -62,7 +56,7 @@ pub fn tight_rings(fabric: Fabric, links: Links) -> List<Mistake> {
   proved require links.partners.size == fabric.rings.size
   claim result.is_empty() == every ring: Size, a: Size, b: Size {
     if links.joins(ring, a) and links.joins(ring, b) {
-      side_by_side(fabric, a, b) <= dimensions(fabric, ring).inner.units
+      side_by_side(fabric, a, b) <= fabric.size_of(ring).dimensions.inner.units
     }
   }
 
@@ -70,12 +64,12 @@ pub fn tight_rings(fabric: Fabric, links: Links) -> List<Mistake> {
   for ring, others in links.partners {
     invariant tightest.is_empty() == every done: Size, a: Size, b: Size {
       if done < ring and links.joins(done, a) and links.joins(done, b) {
-        side_by_side(fabric, a, b) <= dimensions(fabric, done).inner.units
+        side_by_side(fabric, a, b) <= fabric.size_of(done).dimensions.inner.units
       }
     }
 
     needed = room_needed(fabric, others)
-    if needed <= dimensions(fabric, ring).inner.units { continue }
+    if needed <= fabric.size_of(ring).dimensions.inner.units { continue }
     squeeze = Squeeze { ring, needed }
     edit worst = tightest.get_or_insert(fabric.ring(ring).name.at, squeeze)
     if needed > worst.needed { worst = squeeze }
@@ -85,10 +79,10 @@ pub fn tight_rings(fabric: Fabric, links: Links) -> List<Mistake> {
 }
 
 fn too_tight(fabric: Fabric, ring: Size, others: [Size]) -> Mistake {
-  size = fabric.chart.sizes[fabric.ring(ring).size]
-  by_wire = others.sorted_by(other => (-dimensions(fabric, other).wire.units, other))
+  size = fabric.size_of(ring)
+  by_wire = others.sorted_by(other => (-fabric.size_of(other).dimensions.wire.units, other))
   thickest = by_wire.first_items(2).map(other => {
-    "{fabric.label(other)} (wire {dimensions(fabric, other).wire.short_text()})"
+    "{fabric.label(other)} (wire {fabric.size_of(other).dimensions.wire.short_text()})"
   })
 
   Mistake {

@@ -1,5 +1,5 @@
 // Every ring of a piece, and the links between them.
-import ./chart { Chart, Link, Ring, Tile }
+import ./chart { Chart, Link, Ring, RingSize, Tile }
 import ./grid { Grid }
 import ./links { Links, counts_partners }
 import ./mistakes { Mistake, Note }
@@ -107,8 +107,14 @@ pub fn Fabric.ring(self, ring: Size) -> read Ring {
   @tile(@rings[ring].cell).rings[@rings[ring].position]
 }
 
-// A ring's size, as a position in the chart's sizes.
-pub spec fn Fabric.size_of(self, ring: Int) -> Size? {
+pub fn Fabric.size_of(self, ring: Size) -> read RingSize {
+  claim @size_position(ring) is some(position) and result == @chart.sizes[position]
+
+  @chart.sizes[@ring(ring).size]
+}
+
+// Where a ring's size is among the chart's sizes.
+pub spec fn Fabric.size_position(self, ring: Int) -> Size? {
   placed = try @rings.get(ring)
   @chart.tiles[@grid.tiles[placed.cell]].rings[placed.position].size
 }

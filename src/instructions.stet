@@ -141,5 +141,5 @@ pub fn Instructions.fill(self, cell: Size) -> Fill {
 }
 
 pub spec fn Instructions.left_out_of_size(self, size: Size) -> Int {
-  range_list(0, @stays.size).count(ring => not @stays[ring] and @fabric.size_of(ring) == size)
+  range_list(0, @stays.size).count(ring => not @stays[ring] and @fabric.size_position(ring) == size)
 }

@@ -1,23 +1,16 @@
 // Finds rings that have more rings through them than the author's table allows.
-import ./chart { RingSize }
 import ./fabric { Fabric }
 import ./fit
 import ./links { Links }
 import ./mistakes { Mistake }
 
-fn size_of(fabric: Fabric, ring: Size) -> read RingSize {
-  claim fabric.size_of(ring) is some(size) and result == fabric.chart.sizes[size]
-
-  fabric.chart.sizes[fabric.ring(ring).size]
-}
-
 fn fit_row(fabric: Fabric, ring: Size) -> Size {
-  fit.find_row(fabric.chart.fit_table, size_of(fabric, ring).dimensions)
+  fit.find_row(fabric.chart.fit_table, fabric.size_of(ring).dimensions)
     else panic("the parser refuses a size that's below the table")
 }
 
 pub fn capacity(fabric: Fabric, ring: Size) -> Size {
-  spec dimensions = size_of(fabric, ring).dimensions
+  spec dimensions = fabric.size_of(ring).dimensions
 
   // A ring gets the room of the highest ratio that it reaches, and never that of a higher one.
   claim any row in fabric.chart.fit_table {
@@ -64,6 +57,6 @@ fn overfull(fabric: Fabric, ring: Size, others: [Size]) -> Mistake {
     at: fabric.ring(ring).name.at,
     message: "{fabric.label(ring)} is overfull: it holds {capacity(fabric, ring).with_noun("ring")}"
       + ", but is linked with {others.size}: {names}",
-    notes: [fabric.chart.fit_note(size_of(fabric, ring), fit_row(fabric, ring))],
+    notes: [fabric.chart.fit_note(fabric.size_of(ring), fit_row(fabric, ring))],
   }
 }

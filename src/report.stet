@@ -80,7 +80,7 @@ fn write_steps<E>(section: Section, add: fn([u8]) fails E) {
   number_width = "{section.rings_above + section.steps.size}".size
   for at, step in section.steps {
     number = section.rings_above + at + 1
-    size = fabric.chart.sizes[fabric.ring(step.ring).size]
+    size = fabric.size_of(step.ring)
     action = if not step.through.is_empty() {
       "through {step.through.map(other => fabric.label(other)).join(", ")}"
     } else if number == 1 {

@@ -223,7 +223,7 @@ pub fn Section.totals(self) -> List<Int> {
 
   // They're the rings that the list adds, and no ring of the list is missing from them.
   claim every size, total in result {
-    total == @steps.count(step => @whole.fabric.size_of(step.ring) == size)
+    total == @steps.count(step => @whole.fabric.size_position(step.ring) == size)
   }
 
   claim result.sum() == @steps.size

@@ -26,7 +26,7 @@ pub proof fn counts_sizes(fabric: Fabric, size: Size, cells: Size) {
   decreases cells
 
   spec end = fabric.first_rings.get(cells) else fabric.rings.size
-  claim range_list(0, end).count(ring => fabric.size_of(ring) == size)
+  claim range_list(0, end).count(ring => fabric.size_position(ring) == size)
     == fabric.grid.tiles[..cells].sum(
       tile => fabric.chart.tiles[tile].rings.count(ring => ring.size == size)
     )
@@ -36,7 +36,7 @@ pub proof fn counts_sizes(fabric: Fabric, size: Size, cells: Size) {
     start = fabric.first_rings[cells - 1]
     rings = fabric.chart.tiles[fabric.grid.tiles[cells - 1]].rings
     prove end == start + rings.size
-    prove range_list(start, end).count(ring => fabric.size_of(ring) == size)
+    prove range_list(start, end).count(ring => fabric.size_position(ring) == size)
       == rings.count(ring => ring.size == size)
     range_list_join(0, start, end)
   }

@@ -1,7 +1,7 @@
 part of instructions
 
 pub proof fn counts_each_ring(made: Instructions, size: Size) {
-  claim made.steps.count(step => made.fabric.size_of(step.ring) == size)
+  claim made.steps.count(step => made.fabric.size_position(step.ring) == size)
     == made.fabric.rings_of_size(size) - made.left_out_of_size(size)
 
   numbers = range_list(0, made.fabric.rings.size)
@@ -17,10 +17,10 @@ pub proof fn counts_each_ring(made: Instructions, size: Size) {
   prove every ring in added { added.count_of(ring) == kept.count_of(ring) }
   prove every ring in kept { added.count_of(ring) == kept.count_of(ring) }
   prove is_permutation(added, kept)
-  prove added.count(ring => made.fabric.size_of(ring) == size)
-    == kept.count(ring => made.fabric.size_of(ring) == size)
-  prove kept.count(ring => made.fabric.size_of(ring) == size)
-    == numbers.count(ring => made.fabric.size_of(ring) == size) - made.left_out_of_size(size)
+  prove added.count(ring => made.fabric.size_position(ring) == size)
+    == kept.count(ring => made.fabric.size_position(ring) == size)
+  prove kept.count(ring => made.fabric.size_position(ring) == size)
+    == numbers.count(ring => made.fabric.size_position(ring) == size) - made.left_out_of_size(size)
   counts_sizes(made.fabric, size, made.fabric.grid.tiles.size)
 }
 
