@@ -1,6 +1,6 @@
 // What a chart says, with the place where it says each thing.
 import ./fit
-import ./mistakes { Note, Span }
+import ./mistakes { Span }
 import ./words { Word }
 
 pub data Chart {
@@ -12,15 +12,6 @@ pub data Chart {
 }
 
 pub data RingSize { name: Word, dimensions: fit.Dimensions }
-
-// Points at `row`, which is the row of the fit table that applies to a size.
-pub fn Chart.fit_note(self, size: RingSize, row: Size) -> Note {
-  Note {
-    at: @fit_places[row],
-    message: "`{size.name.text}` has an aspect ratio of {size.dimensions.ratio_text()}, so this "
-      + "row applies",
-  }
-}
 
 pub type TileKind =
   | rings   // Fills one cell with its rings and links.

@@ -1,47 +1,29 @@
 // Finds rings that have more rings through them than the author's table allows.
+import ./capacity
 import ./fabric { Fabric }
-import ./fit
 import ./links { Links }
 import ./mistakes { Mistake }
 
-fn fit_row(fabric: Fabric, ring: Size) -> Size {
-  fit.find_row(fabric.chart.fit_table, fabric.size_of(ring).dimensions)
-    else panic("the parser refuses a size that's below the table")
-}
-
-pub fn capacity(fabric: Fabric, ring: Size) -> Size {
-  spec dimensions = fabric.size_of(ring).dimensions
-
-  // A ring gets the room of the highest ratio that it reaches, and never that of a higher one.
-  claim any row in fabric.chart.fit_table {
-    result == row.holds
-      and fit.reaches(dimensions, row.ratio)
-      and every other in fabric.chart.fit_table {
-        if fit.reaches(dimensions, other.ratio) { other.ratio <= row.ratio }
-      }
-  }
-
-  fabric.chart.fit_table[fit_row(fabric, ring)].holds
-}
+fn holds(fabric: Fabric, ring: Size) -> Size { capacity.of(fabric.chart, fabric.size_of(ring)) }
 
 // Says whether every ring that stays has room for all those that stay and are linked with it.
 pub spec fn has_room(fabric: Fabric, stays: [Bool]) -> Bool {
   every ring in 0..fabric.rings.size {
-    if stays.get(ring) == true { fabric.links_among(ring, stays) <= capacity(fabric, ring) }
+    if stays.get(ring) == true { fabric.links_among(ring, stays) <= holds(fabric, ring) }
   }
 }
 
 // Reports each ring of the chart once, at its fullest copy, which is the one to choose a size for.
 pub fn overfull_rings(fabric: Fabric, links: Links) -> List<Mistake> {
   claim result.is_empty()
-    == every ring, others in links.partners { others.size <= capacity(fabric, ring) }
+    == every ring, others in links.partners { others.size <= holds(fabric, ring) }
 
   var fullest = Map<mistakes.Span, Size>()
   for ring, others in links.partners {
     invariant fullest.is_empty()
-      == every done in 0..ring { links.partners[done].size <= capacity(fabric, done) }
+      == every done in 0..ring { links.partners[done].size <= holds(fabric, done) }
 
-    if others.size <= capacity(fabric, ring) { continue }
+    if others.size <= holds(fabric, ring) { continue }
     edit worst = fullest.get_or_insert(fabric.ring(ring).name.at, ring)
     if others.size > links.partners[worst].size { worst = ring }
   }
@@ -55,8 +37,8 @@ fn overfull(fabric: Fabric, ring: Size, others: [Size]) -> Mistake {
   names = others.sorted().map(other => fabric.label(other)).join(", ")
   Mistake {
     at: fabric.ring(ring).name.at,
-    message: "{fabric.label(ring)} is overfull: it holds {capacity(fabric, ring).with_noun("ring")}"
+    message: "{fabric.label(ring)} is overfull: it holds {holds(fabric, ring).with_noun("ring")}"
       + ", but is linked with {others.size}: {names}",
-    notes: [fabric.chart.fit_note(fabric.size_of(ring), fit_row(fabric, ring))],
+    notes: [capacity.note(fabric.chart, fabric.size_of(ring))],
   }
 }

@@ -1,5 +1,6 @@
 // Turns a chart's text into a Chart, and fails with its first Mistake. README.md has the notation.
 import unicode
+import ./capacity
 import ./chart {
   Chart, Count, Dimension, Direction, Link, Needs, Piece, Repeats, Ring, RingSize, Row, Run, Seams,
   Tile,
@@ -45,7 +46,9 @@ pub fn split_lines(text: Str) -> List<Str> {
 }
 
 pub fn parse(lines: [Str]) -> Chart {
-  claim if succeeds { has_usable_table(result) and holds_its_needs(result) }
+  claim if succeeds {
+    capacity.has_usable_table(result) and capacity.holds_its_needs(result)
+  }
 
   var parser = Parser { lines }
   loop {
@@ -54,8 +57,9 @@ pub fn parse(lines: [Str]) -> Chart {
     line.finish()
   }
 
-  check_fit_table(parser.chart)
-  check_needs(parser.chart)
+  // These wait for the end of the chart, since the table may come after the tiles.
+  capacity.check_fit_table(parser.chart)
+  capacity.check_needs(parser.chart)
   take parser.chart
 }
 
@@ -299,85 +303,4 @@ fn repeat_count(edit line: Line, block: Block) -> Count {
 
   number = word.whole_number() else fail word.is_not(wanted)
   :fixed(Repeats.of(number) else fail word.is_not(wanted))
-}
-
-pub spec fn has_usable_table(chart: Chart) -> Bool {
-  fit.is_consistent(chart.fit_table) and every size in chart.sizes {
-    any row in chart.fit_table { fit.reaches(size.dimensions, row.ratio) }
-  }
-}
-
-// A ring between two rows gets the lower one, which is only safe if the counts never fall.
-fn check_fit_table(chart: Chart) {
-  claim succeeds == has_usable_table(chart)
-
-  rows = chart.fit_table
-  rising = List.filled_by(rows.size, at => at).sorted_by(at => rows[at].ratio.units)
-
-  for step in 1..rising.size {
-    invariant every i, a in rising {
-      every j, b in rising {
-        if i < j < step {
-          rows[a].ratio < rows[b].ratio and rows[a].holds <= rows[b].holds
-        }
-      }
-    }
-
-    (lower, higher) = (rising[step - 1], rising[step])
-    message = if rows[lower].ratio == rows[higher].ratio {
-      "the table already has this ratio"
-    } else if rows[lower].holds > rows[higher].holds {
-      "this ratio holds fewer rings than a lower one"
-    } else {
-      continue
-    }
-
-    other = Note { at: chart.fit_places[lower], message: "this is the other row" }
-    fail Mistake { at: chart.fit_places[higher], message, notes: [other] }
-  }
-
-  for size in chart.sizes {
-    if fit.find_row(rows, size.dimensions) is not none { continue }
-    fail Mistake {
-      at: size.name.at,
-      message: "`{size.name.text}` has an aspect ratio of {size.dimensions.ratio_text()}, and no "
-        + "`ratio` line is that low",
-    }
-  }
-}
-
-// In a consistent table, the row that applies to a size holds the most of any that it reaches.
-pub spec fn can_hold(chart: Chart, ring: Ring) -> Bool {
-  needs = ring.needs else return true
-  ring.size < chart.sizes.size and any row in chart.fit_table {
-    fit.reaches(chart.sizes[ring.size].dimensions, row.ratio) and needs.links <= row.holds
-  }
-}
-
-pub spec fn holds_its_needs(chart: Chart) -> Bool {
-  every tile in chart.tiles {
-    every ring in tile.rings { can_hold(chart, ring) }
-  }
-}
-
-// This waits for the end of the chart, since the table may come after the tiles.
-fn check_needs(chart: Chart) {
-  proved require has_usable_table(chart)
-  claim succeeds == holds_its_needs(chart)
-
-  for tile in chart.tiles {
-    for ring in tile.rings {
-      needs = ring.needs else continue
-      size = chart.sizes[ring.size]
-      row = fit.find_row(chart.fit_table, size.dimensions) else panic("every size has a row")
-      holds = chart.fit_table[row].holds
-      if needs.links <= holds { continue }
-      fail Mistake {
-        at: needs.at,
-        message: "`{ring.name.text}` needs {needs.links.with_noun("link")}, but a ring of "
-          + "`{size.name.text}` only holds {holds.with_noun("ring")}",
-        notes: [chart.fit_note(size, row)],
-      }
-    }
-  }
 }
