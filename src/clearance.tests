@@ -1,4 +1,4 @@
-import ./samples { fabric_of, summaries }
+import ./short_charts { fabric_of, summaries }
 
 // The size s is 3 inside. These are lines 6 to 8.
 const wires = "size w2 wire 2 inner 9;size w3 wire 3 inner 9;size w4 wire 4 inner 9;"

@@ -1,4 +1,4 @@
-import ./samples { fabric_of, summaries }
+import ./short_charts { fabric_of, summaries }
 
 fn link_names(fabric: Fabric) -> Text {
   var names = List<Text>()

@@ -1,11 +1,11 @@
-import ./parse
+import ./short_charts { chart_of }
 
-// These are lines 1 to 8. A semicolon stands for a line break.
+// These are lines 1 to 8.
 const two_tiles = "ratio 3 holds 4;size s wire 1 inner 3;tile a;ring r: s;end;tile b;ring r: s;end;"
 
 // Returns the tile in each cell, a row at a time, or else the mistake's line and message.
 fn picture(rest: Str, choice: Choice = Choice {}) -> Text {
-  chart = parse.parse("{two_tiles}{rest}".split(';').list())
+  chart = chart_of("{two_tiles}{rest}")
   laid = lay_out(chart, chart.pieces[0], choice) catch e { return "{e.at.line + 1}: {e.message}" }
   names = laid.tiles.map(tile => chart.tiles[tile].name.text)
   names.chunks(laid.width).map(row => row.join("")).join(" ")

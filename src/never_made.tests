@@ -1,4 +1,4 @@
-import ./samples { fabric_of }
+import ./short_charts { fabric_of }
 
 // The tile t is on lines 6 to 9. Gives each warning's line, column and reason.
 fn warned(link: Str, rest: Str) -> List<Text> {

@@ -1,4 +1,4 @@
-import ./samples { fabric_of, summaries }
+import ./short_charts { fabric_of, summaries }
 
 fn complaints(chart: Str) -> List<Text> {
   fabric = fabric_of(chart)

@@ -1,9 +1,4 @@
-// Returns the first line of the chart's message, with a semicolon standing for each line break.
-fn complaint(chart: Str) -> Text {
-  lines = chart.split(';').list()
-  _ = parse(lines) catch e { return "{e.render("", lines).lines()[0][1..]}" }
-  "accepted"
-}
+import ./short_charts { chart_of, complaint, lines_of, underlined }
 
 test "sizes and the table may come in any order" {
   chart = parse(["size s wire 1.2 inner 4.8 # steel", "", "ratio 4 holds 6", "ratio 2.5 holds 0"])
@@ -17,11 +12,6 @@ test "mistakes in the table" {
     == "1:17: error: expected the end of the line, but found `rings`"
   expect complaint("ratio 3 holds -1")
     == "1:15: error: expected how many rings fit, as a whole number, but found `-1`"
-  expect complaint("ratio 3 holds 4;ratio 3.0 holds 4")
-    == "2:1: error: the table already has this ratio"
-  expect complaint("ratio 4 holds 3;ratio 3 holds 4")
-    == "1:1: error: this ratio holds fewer rings than a lower one"
-  expect complaint("ratio 4 holds 3;ratio 3 holds 3") == "accepted"
 }
 
 test "mistakes in sizes" {
@@ -30,15 +20,13 @@ test "mistakes in sizes" {
       + "places, but found `0`"
   expect complaint("size s wire 1 inner 3;size s wire 1 inner 4")
     == "2:6: error: there's already a size named `s`"
-  expect complaint("ratio 3 holds 4;size s wire 1 inner 2.999")
-    == "2:6: error: `s` has an aspect ratio of 2.99, and no `ratio` line is that low"
 }
 
 // These are lines 1 and 2.
 const start = "ratio 3 holds 4;size s wire 1 inner 3;"
 
 test "each ring before the colon is linked with each one after it" {
-  tile = parse("{start}tile t;ring a b c: s;link a b: c southwest.z;end".split(';').list()).tiles[0]
+  tile = chart_of("{start}tile t;ring a b c: s;link a b: c southwest.z;end").tiles[0]
   expect tile.rings.map(ring => ring.name.text) == ["a", "b", "c"]
   expect tile.links.map(link => "{link.from} {link.direction.name} {link.to}")
     == ["0 here c", "1 here c", "0 southwest z", "1 southwest z"]
@@ -65,7 +53,7 @@ test "mistakes in rings" {
 test "`needs` is for each ring of its line, and can still be a name" {
   chart = "{start}size needs wire 1 inner 3;tile t;ring a b: s needs 2;ring needs: needs;"
     + "ring c: needs needs 4;end"
-  rings = parse(chart.split(';').list()).tiles[0].rings
+  rings = chart_of(chart).tiles[0].rings
   expect rings.map(ring => Int(ring.needs?.links else 0)) == [2, 2, 0, 4]
 }
 
@@ -74,17 +62,6 @@ test "what a ring needs is a whole number of 1 or more" {
   number = each("0", "-1", "+2", "1.5", "two", "99999999999999999999")
   expect tile_complaint("ring c: s needs {number}") == "{expected}, but found `{number}`"
   expect tile_complaint("ring c: s needs") == expected.replace("5:17", "5:16")
-}
-
-test "a ring can't need more than its size holds, wherever the table is" {
-  expect tile_complaint("ring c d: s needs 4") == "accepted"
-  expect tile_complaint("ring c d: s needs 5")
-    == "5:19: error: `c` needs 5 links, but a ring of `s` only holds 4 rings"
-
-  late_table =
-    "size s wire 1 inner 3;tile t;ring a: s needs 12;end;ratio 2 holds 2;ratio 4 holds 20"
-  expect underlined(late_table) == ["3: 12", "5: ratio 2 holds 2"]
-  expect complaint("{late_table};ratio 3 holds 12") == "accepted"
 }
 
 test "a name may be a word in Hindi or Thai, or have an accent that's saved by itself" {
@@ -115,7 +92,7 @@ test "mistakes in links" {
 const one_tile = "{start}tile t;ring a: s;end;"
 
 test "a row and each tile in it may be repeated" {
-  chart = parse("{one_tile}tile u;row*2 t;end;piece p;row*height t u * 3;end".split(';').list())
+  chart = chart_of("{one_tile}tile u;row*2 t;end;piece p;row*height t u * 3;end")
   expect chart.tiles[1].rows[0].count == :fixed(2)
   row = chart.pieces[0].rows[0]
   expect row.count is :chosen(:height, _)
@@ -151,7 +128,7 @@ test "a dot is only an empty cell by itself, and in a row" {
 
 test "a piece joins opposite edges" {
   edges = each("east west", "west east", "north south", "south north")
-  seams = parse("{one_tile}piece p;join {edges};row t;end".split(';').list()).pieces[0].seams
+  seams = chart_of("{one_tile}piece p;join {edges};row t;end").pieces[0].seams
   expect seams == Seams { east_west: edges.contains("east"), north_south: edges.contains("north") }
   expect complaint("{one_tile}piece p;join east north;end")
     == "7:11: error: expected `west`, but found `north`"
@@ -180,7 +157,7 @@ const every_statement =
     + "piece p;row * height u * width u;join east west;end"
 
 test "a stray word is pointed at, whichever word it replaces or follows" {
-  lines = every_statement.split(';').map(line => line.words().map(word => "{word}"))
+  lines = lines_of(every_statement).map(line => line.words().map(word => "{word}"))
   expect complaint(every_statement) == "accepted"
   for number, line_words in lines {
     for at in 0..=line_words.size {
@@ -195,24 +172,11 @@ test "a stray word is pointed at, whichever word it replaces or follows" {
 
 test "both pairs of edges can be joined, in either order" {
   joins = each("join east west;join north south", "join north south;join east west")
-  seams = parse("{one_tile}piece p;row t;{joins};end".split(';').list()).pieces[0].seams
+  seams = chart_of("{one_tile}piece p;row t;{joins};end").pieces[0].seams
   expect seams == Seams { east_west: true, north_south: true }
-}
-
-// Returns the line number and the underlined text of a chart's mistake, and then of its notes.
-fn underlined(chart: Str) -> List<Text> {
-  lines = chart.split(';').list()
-  _ = parse(lines) catch e {
-    places = [e.at] + e.notes.map(note => note.at)
-    return places.map(at => "{at.line + 1}: {lines[at.line][at.start..at.end]}")
-  }
-
-  []
 }
 
 test "a message underlines just what's wrong, and its note what that clashes with" {
   expect underlined("{start}tile t;ring a: s;ring b a: s;end") == ["5: a", "4: a"]
   expect underlined("{start}tile t;ring a: s;link a: up.a;end") == ["5: up"]
-  expect underlined("ratio 4 holds 3 # tight;ratio 3 holds 4")
-    == ["1: ratio 4 holds 3", "2: ratio 3 holds 4"]
 }

@@ -1,12 +1,12 @@
 import ./layout
-import ./parse
+import ./short_charts { chart_of }
 
-// The chart has a semicolon for each line break. Each tile is named for the way that it links.
+// Each tile is named for the way that it links.
 fn whole_of(rows: Str) -> Instructions {
   text = "ratio 3 holds 4;size s wire 1 inner 3;size t wire 1 inner 4;"
     + "tile down;ring a: s;link a: south.a;end;tile right;ring a: t;link a: east.a;end;"
     + "piece p;{rows};end"
-  chart = parse.parse(text.split(';').list())
+  chart = chart_of(text)
   instructions.work_out(chart, chart.pieces[0], layout.Choice {})
 }
 

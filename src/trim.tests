@@ -1,4 +1,4 @@
-import ./samples { fabric_of }
+import ./short_charts { fabric_of }
 
 fn left_out(chart: Str) -> Text {
   fabric = fabric_of(chart)

@@ -1,4 +1,4 @@
-import ./samples { fabric_of }
+import ./short_charts { fabric_of }
 
 fn verdict(links: Str, piece: Str) -> Text {
   fabric = fabric_of("tile t;ring a b: s;{links};end;piece p;{piece};end")
