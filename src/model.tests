@@ -1,8 +1,6 @@
-// A slow model of SPEC.md and NOTES.md, which says what the command has to print for a random
-// chart. It shares no code with the program. main.tests compares the two.
-import ./random_charts {
-  Gauge, Piece, Row, Sample, hundredths, mixed_wire_sample, random_sample, shaped_sample, ways,
-}
+// A slow model of SPEC.md, README.md and NOTES.md, which says what the command has to print for a
+// random chart. It shares no code with the program. The tests in command/ compare the two.
+import ./random_charts { Piece, Row, Sample, hundredths, random_sample, ways }
 
 pub type Fault = misshapen | too_narrow | unmet | overfull | too_tight | no_rings
 
@@ -218,23 +216,19 @@ fn overfull_rings(sample: Sample, picture: Picture, weave: Weave) -> List<Compla
         if named.size > fullest.size { fullest = named }
       }
 
-      (holds, note) = if ring.size == "small" {
-        (sample.small_holds, "2:1")
-      } else {
-        (sample.large_holds, "1:1")
-      }
-
-      if fullest.size - 1 > holds {
-        complaints.push(Complaint { fault: :overfull, at: ring.at, named: fullest, note })
+      gauge = sample.gauge(ring.size)
+      if fullest.size - 1 > gauge.holds {
+        complaints.push(Complaint {
+          fault: :overfull,
+          at: ring.at,
+          named: fullest,
+          note: gauge.ratio_at,
+        })
       }
     }
   }
 
   complaints
-}
-
-fn gauge_of(sample: Sample, size: Str) -> Gauge {
-  if size == "small" { sample.small } else { sample.large }
 }
 
 fn tight_rings(sample: Sample, picture: Picture, weave: Weave) -> List<Complaint> {
@@ -243,16 +237,16 @@ fn tight_rings(sample: Sample, picture: Picture, weave: Weave) -> List<Complaint
     for ring in tile.rings {
       var most = 0, named = List<Text>()  // The first copy with the most wire, and then its two.
       for label in copies(picture, at, ring.name) {
-        by_wire = weave.partners(label).sorted_by(it => -gauge_of(sample, weave.sizes[it]).wire)
-        wire = by_wire.first_items(2).sum(it => gauge_of(sample, weave.sizes[it]).wire)
+        by_wire = weave.partners(label).sorted_by(it => -sample.gauge(weave.sizes[it]).wire)
+        wire = by_wire.first_items(2).sum(it => sample.gauge(weave.sizes[it]).wire)
         if wire <= most { continue }
         most = wire
         named = [label] + by_wire.first_items(2)
       }
 
-      if most > gauge_of(sample, ring.size).inner {
-        note = if ring.size == "small" { "3:6" } else { "4:6" }
-        complaints.push(Complaint { fault: :too_tight, at: ring.at, named, note })
+      gauge = sample.gauge(ring.size)
+      if most > gauge.inner {
+        complaints.push(Complaint { fault: :too_tight, at: ring.at, named, note: gauge.at })
       }
     }
   }
@@ -314,7 +308,7 @@ fn totals(sample: Sample, used: [Text]) -> Text {
   if used.is_empty() { return "size  wire  inner  ratio  rings\n" }
   var table = "size   wire  inner  ratio  rings\n"
   for (size, ratio) in [("small", "3.99"), ("large", "4.00")] {
-    gauge = gauge_of(sample, size)
+    gauge = sample.gauge(size)
     columns = "{hundredths(gauge.wire)}  {hundredths(gauge.inner).pad_start(5)}   {ratio}"
     total = used.count(each => each == size)
     if total > 0 { table.add("{size}   {columns}  {"{total}".pad_start(5)}\n") }
@@ -466,7 +460,7 @@ test "random charts reach every outcome" {
 }
 
 test "charts of mixed wire reach each way to be too tight" {
-  outcomes = List.filled_by(300, seed => outcome_of(mixed_wire_sample(u64(seed))))
+  outcomes = List.filled_by(300, seed => outcome_of(random_sample(u64(seed), wire: :mixed)))
   expect outcomes.count(outcome => outcome is :made(weave, _) and weave.links.size > 0) >= 20
 
   refusals = outcomes.filter_map(outcome => if outcome is :refused(found) { found } else { none })
@@ -483,8 +477,13 @@ fn has_fault(sample: Sample, fault: Fault) -> Bool {
   outcome_of(sample) is :refused(found) and found.any(complaint => complaint.fault == fault)
 }
 
+// command/against_model.tests runs the command on each of these.
+pub fn first_shaped_samples() -> List<Sample> {
+  List.filled_by(600, seed => random_sample(u64(seed), is_shaped: true, wire: :sometimes_mixed))
+}
+
 test "shaped charts reach every outcome with empty cells" {
-  samples = List.filled_by(600, seed => shaped_sample(u64(seed))).filter(has_empty_cells)
+  samples = first_shaped_samples().filter(has_empty_cells)
   expect samples.count(sample => outcome_of(sample) is :made(weave, _) and weave.links.size > 10)
     >= 20
   for fault in [Fault.too_narrow, :unmet, :overfull, :too_tight, :no_rings] {
@@ -503,7 +502,7 @@ fn would_have_fault(sample: Sample, fault: Fault) -> Bool {
 }
 
 test "shaped charts reach each way that leaving rings out can matter" {
-  samples = List.filled_by(600, seed => shaped_sample(u64(seed)))
+  samples = first_shaped_samples()
   cut = samples.filter(sample => outcome_of(sample) is :made(_, text) and text.contains("left out"))
   expect cut.count(sample => outcome_of(sample) is :made(weave, _) and weave.links.size > 10) >= 20
   expect cut.count(sample => would_have_fault(sample, :overfull)) >= 3
@@ -512,7 +511,7 @@ test "shaped charts reach each way that leaving rings out can matter" {
 }
 
 test "shaped charts reach each reason for a warning, and have pieces with none" {
-  samples = List.filled_by(600, seed => shaped_sample(u64(seed)))
+  samples = first_shaped_samples()
   warned = samples.filter(sample => outcome_of(sample) is :made(_, _)).map(warnings_of)
   expect warned.count(warnings => warnings.is_empty()) >= 20
   expect warned.count(warnings => warnings.size > 1) >= 20

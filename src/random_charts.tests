@@ -27,14 +27,13 @@ pub data Row { runs: List<Run>, count: Text, repeats: Int, at: Text = "" }
 pub data Tile { rings: List<Ring> = [], links: List<Link> = [], rows: List<Row> = [], at: Text }
 pub data Piece { name: Text, at: Text, rows: List<Row>, joins_sides: Bool, joins_ends: Bool }
 
-// A size's wire and inner diameter, in hundredths.
-pub data Gauge { wire: Int, inner: Int }
+// A size. Its wire and inner diameter are in hundredths, and `ratio_at` is the place of the row of
+// the fit table that applies to it.
+pub data Gauge { wire: Int, inner: Int, holds: Int, at: Text = "", ratio_at: Text = "" }
 
 // Scaling a size keeps its aspect ratio, and so its row of the table.
-fn Gauge.times(self, scale: Int) -> Gauge { Gauge { wire: @wire * scale, inner: @inner * scale } }
-
-fn Gauge.line(self, name: Str) -> Text {
-  "size {name} wire {hundredths(@wire)} inner {hundredths(@inner)}"
+fn Gauge.times(self, scale: Int) -> Gauge {
+  Gauge { ..self, wire: @wire * scale, inner: @inner * scale }
 }
 
 pub fn hundredths(count: Int) -> Text {
@@ -44,15 +43,17 @@ pub fn hundredths(count: Int) -> Text {
 // A chart, and the piece and size to ask for.
 pub data Sample {
   lines: List<Text> = [],
-  small: Gauge = Gauge { wire: 110, inner: 439 },
-  large: Gauge = Gauge { wire: 110, inner: 440 },
-  small_holds: Int,
-  large_holds: Int,
+  small: Gauge,
+  large: Gauge,
   tiles: List<Tile> = [],
   pieces: List<Piece> = [],
   wanted: Int = 0,
   width: Int,
   height: Int,
+}
+
+pub fn Sample.gauge(self, size: Str) -> Gauge {
+  if size == "small" { @small } else { @large }
 }
 
 pub fn Tile.is_empty_cell(self) -> Bool { @rings.is_empty() and @rows.is_empty() }
@@ -92,23 +93,30 @@ pub fn Sample.with_tall_piece(self, scale: Int) -> Text {
 // `extents` has the width and height that each tile was meant to have.
 type Author { rng: random.Rng, sample: Sample, is_shaped: Bool, extents: List<(Int, Int)> = [] }
 
-// A shaped chart may have empty cells, and rings that need their links.
-pub fn random_sample(seed: u64, is_shaped: Bool = false) -> Sample {
+pub type Wire =
+  | even             // Both sizes are of the same wire, so no ring is too tight.
+  | mixed            // One size is 2, 3 or 4 times as big.
+  | sometimes_mixed  // It's mixed for every fifth seed.
+
+// A shaped chart may have empty cells, and rings that need their links. `wire` changes only the
+// two `size` lines.
+pub fn random_sample(seed: u64, is_shaped: Bool = false, wire: Wire = :even) -> Sample {
   var rng = random.new(seed)
   is_sturdy = rng.below(5) == 0
-  small_holds = rng.below(9) + if is_sturdy { 6 } else { 0 }
-  sample = Sample {
-    small_holds,
-    large_holds: small_holds + rng.below(4),
-    width: 1 + rng.below(3),
-    height: 1 + rng.below(3),
+  holds = rng.below(9) + if is_sturdy { 6 } else { 0 }
+  var small = Gauge { wire: 110, inner: 439, holds }
+  var large = Gauge { wire: 110, inner: 440, holds: holds + rng.below(4) }
+
+  // At each scale, some wires fill the other size exactly if that's `large`, and are just too thick
+  // for it if it's `small`.
+  if wire is :mixed or (wire is :sometimes_mixed and seed % 5 == 0) {
+    edit scaled = if seed % 2 == 0 { small } else { large }
+    scaled = scaled.times(2 + Int(seed % 3))
   }
 
+  sample = Sample { small, large, width: 1 + rng.below(3), height: 1 + rng.below(3) }
   var author = Author { rng, sample, is_shaped }
-  _ = author.write("ratio 4 holds {sample.large_holds}")
-  _ = author.write("ratio 3 holds {sample.small_holds}")
-  _ = author.write(sample.small.line("small"))
-  _ = author.write(sample.large.line("large"))
+  author.add_sizes()
   for _ in 0..2 + author.rng.below(2) { author.add_ring_tile(is_sturdy) }
   if is_shaped and not author.one_in(4) {
     author.sample.tiles.push(Tile { at: "" })
@@ -117,22 +125,6 @@ pub fn random_sample(seed: u64, is_shaped: Bool = false) -> Sample {
 
   for _ in 0..1 + author.rng.below(3) { author.add_piece() }
   Sample { ..author.sample, wanted: author.rng.below(author.sample.pieces.size) }
-}
-
-// The same chart, with one size made 2, 3 or 4 times as big. At each scale, some wires fill the
-// other size exactly if that's `large`, and are just too thick for it if it's `small`.
-pub fn mixed_wire_sample(seed: u64, is_shaped: Bool = false) -> Sample {
-  var sample = random_sample(seed, is_shaped)
-  scale = 2 + Int(seed % 3)
-  edit gauge = if seed % 2 == 0 { sample.small } else { sample.large }
-  gauge = gauge.times(scale)
-  sample.lines[2] = sample.small.line("small")
-  sample.lines[3] = sample.large.line("large")
-  sample
-}
-
-pub fn shaped_sample(seed: u64) -> Sample {
-  if seed % 5 == 0 { mixed_wire_sample(seed, true) } else { random_sample(seed, true) }
 }
 
 fn Author.one_in(edit self, chances: Int) -> Bool { @rng.below(chances) == 0 }
@@ -152,6 +144,19 @@ fn Author.append(edit self, word: Str) -> Text {
   at
 }
 
+fn Author.add_sizes(edit self) {
+  @sample.large.ratio_at = @write("", "ratio 4 holds {@sample.large.holds}")
+  @sample.small.ratio_at = @write("", "ratio 3 holds {@sample.small.holds}")
+  @sample.small.at = @write_size("small")
+  @sample.large.at = @write_size("large")
+}
+
+// Returns the place of the size's name.
+fn Author.write_size(edit self, name: Str) -> Text {
+  gauge = @sample.gauge(name)
+  @write("size ", "{name} wire {hundredths(gauge.wire)} inner {hundredths(gauge.inner)}")
+}
+
 // Sturdy tiles hold together in one part, which few others do.
 fn Author.add_ring_tile(edit self, is_sturdy: Bool) {
   var tile = Tile { at: @write("tile ", "t{@sample.tiles.size}") }
@@ -160,7 +165,7 @@ fn Author.add_ring_tile(edit self, is_sturdy: Bool) {
   for name in names {
     if name != "a" and @one_in(6) { continue }
     size = if @one_in(2) { "small" } else { "large" }
-    holds = if size == "small" { @sample.small_holds } else { @sample.large_holds }
+    holds = @sample.gauge(size).holds
     needs = if @is_shaped { @rng.below(min(holds, 4) + 1) } else { 0 }
     tile.rings.push(Ring { name, size, needs, at: @write("  ring ", "{name}: {size}") })
     if needs > 0 { _ = @append(" needs {needs}") }

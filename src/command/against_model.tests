@@ -3,7 +3,7 @@
 import server/scenarios { CommandResult, run_command }
 import ../main { with_tool }
 import ../model
-import ../random_charts { Sample, mixed_wire_sample, random_sample, shaped_sample }
+import ../random_charts { Sample, random_sample }
 
 // A run that gets instructions also gets the model's warnings, each with two lines that quote it.
 pub fn expect_instructions(ran: CommandResult, sample: Sample, stdout: Str) {
@@ -47,22 +47,22 @@ test "the first 300 random charts get the model's instructions or mistakes" with
 
 test "a random chart of mixed wire gets the model's instructions or its mistakes" (seed: u64)
     with scenarios {
-  with_tool(() => try_chart(mixed_wire_sample(seed)))
+  with_tool(() => try_chart(random_sample(seed, wire: :mixed)))
 }
 
 test "the first 300 charts of mixed wire get the model's instructions or mistakes" with scenarios {
   with_tool(() => {
-    for seed in 0..300 { try_chart(mixed_wire_sample(u64(seed))) }
+    for seed in 0..300 { try_chart(random_sample(u64(seed), wire: :mixed)) }
   })
 }
 
 test "a random shaped chart gets the model's instructions or its mistakes" (seed: u64)
     with scenarios {
-  with_tool(() => try_chart(shaped_sample(seed)))
+  with_tool(() => try_chart(random_sample(seed, is_shaped: true, wire: :sometimes_mixed)))
 }
 
 test "the first 600 shaped charts get the model's instructions or mistakes" with scenarios {
   with_tool(() => {
-    for seed in 0..600 { try_chart(shaped_sample(u64(seed))) }
+    for sample in model.first_shaped_samples() { try_chart(sample) }
   })
 }

@@ -2,7 +2,7 @@
 import server/scenarios { CommandResult, run_command }
 import ../main { is_refused, with_tool }
 import ../model
-import ../random_charts { mixed_wire_sample }
+import ../random_charts { random_sample }
 import ./charts { clasped_chain, earring }
 
 test "a slip in the size is refused, and doesn't use up the memory" with scenarios {
@@ -57,7 +57,7 @@ test "the limit counts empty cells, and rings that would be left out" with scena
 // Repeats each row of a random piece until it has too many rings, whatever else is wrong with it.
 test "too many rings come after a piece's shape, and before its other mistakes" (seed: u64)
     with scenarios {
-  sample = mixed_wire_sample(seed, is_shaped: each(false, true))
+  sample = random_sample(seed, is_shaped: each(false, true), wire: :mixed)
   counting = if model.has_empty_cells(sample) { ", counting each empty cell as one" } else { "" }
   load = model.load_of(sample)
   scale = 5_000_000 / (load else 1) + 1
