@@ -52,7 +52,8 @@ None.
 
 ### Which mistakes are reported
 A run stops at the first of these checks that it fails. Each gives one message, except for check 8.
-Checks 2 to 5 cover the whole chart, and the later ones only the piece that's made.
+The notation, sizes, needs and the shapes of tiles are checked in the whole chart, and the rest only in
+the piece that's made.
 
 1. A range for `--rows` is `N` or `N-M`, in ASCII digits with no sign or space. A bad one is refused
    before the chart is read.

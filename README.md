@@ -1,11 +1,40 @@
 # maille
 
-Turns a text chart of a chainmaille weave into ring totals and an assembly list. It first checks that
-the tiles join up and that no ring is overfull, or too tight for the wire that goes through it.
+`maille` turns a text chart of a chainmaille weave into instructions. Chainmaille is metal fabric that's
+woven from linked rings. A pattern author writes the chart once, and anyone who weaves from it can get
+the rings to buy, and the order to add them in, for a piece of the size that they want. The program
+first checks that the weave joins up, and that no ring has more going through it than will fit.
 
-Build it with `stet build`, which writes tmp/main. Copy that to your PATH as `maille`.
+## A first piece
 
-    $ maille examples/european.maille --width 2 --height 2
+This is [examples/european.maille](examples/european.maille). It says how many rings fit through a
+ring, and names one size of ring. Then it describes a *tile*, which is a small block of weave, and two
+*pieces* that repeat the tile in rows and columns.
+
+    # European 4-in-1: each ring goes through two in the line above and two in the line below.
+    ratio 2.9 holds 4
+    ratio 4.5 holds 6
+
+    size steel wire 1.2 inner 4.8
+
+    tile pair
+      ring a b: steel
+      link b: a east.a south.a southeast.a
+    end
+
+    piece sheet
+      row*height pair*width
+    end
+
+    piece sleeve
+      row*height pair*width
+      join east west
+    end
+
+Build the program with `stet build`, which writes tmp/main. Then ask for a sheet that's two tiles wide
+and two high:
+
+    $ tmp/main examples/european.maille --width 2 --height 2
     sheet: 2 rows by 2 columns, flat
     8 rings and 9 links
 
@@ -23,14 +52,14 @@ Build it with `stet build`, which writes tmp/main. Copy that to your PATH as `ma
     7. r2c2.a (steel) through r1c1.b, r1c2.b, r2c1.b
     8. r2c2.b (steel) through r2c2.a
 
-`r2c1.a` is ring `a` of the tile in row 2, column 1. The chart's first piece is made, unless
-`--piece NAME` picks another. `-` reads the chart from standard input. `--map` shows the piece's
-[shape](#shaped-pieces) in place of the list, and `--rows 11-20` prints
-[just those rows](#just-some-rows).
+Each step adds one ring, and says which earlier rings it goes through. `r2c1.a` is ring `a` of the tile
+in row 2, column 1. The examples on this page run from the project's folder. To use the program
+elsewhere, copy tmp/main to your PATH as `maille`.
 
-Mistakes go to standard error, and point into the chart:
+If the chart has a mistake, you get messages that point into it, and no instructions. They go to
+standard error. Here the chart is changed to say that only three rings fit:
 
-    $ sed 's/holds 4/holds 3/' examples/european.maille | maille - --width 2 --height 2
+    $ sed 's/holds 4/holds 3/' examples/european.maille | tmp/main - --width 2 --height 2
     <stdin>:8:8: error: r2c2.a is overfull: it holds 3 rings, but is linked with 4: r1c1.b, r1c2.b, r2c1.b, r2c2.b
       8 |   ring a b: steel
         |        ^
@@ -44,33 +73,18 @@ Mistakes go to standard error, and point into the chart:
       2 | ratio 2.9 holds 3
         | ^^^^^^^^^^^^^^^^^
 
-The exit code is 1 if the piece can't be made as asked, 2 for a wrong command line, rows that the
-piece doesn't have or an unreadable file, and 3 if the output couldn't be written, or 141 if its
-reader left, as `head` does.
+## Options
 
-A piece may have up to 5,000,000 rings, and a larger one is refused at once. That counts the rings
-before any is left out, and each empty cell as one. The piece is held in memory, and that many rings
-of European 4-in-1 take about 800 MB and 3 to 4 seconds. A weave with more links takes more, and
-`--rows` takes up to half as much again if it asks for most of the piece. If memory runs out, the exit
-code is 102, unless the system kills the program first.
+The command takes the chart's file, or `-` to read the chart from standard input.
 
-## Charts
+| Option | What it does |
+|-|-|
+| `--piece NAME` | Makes this piece, and not the chart's first. |
+| `--width N`, `--height N` | Set how often the piece repeats what it marks `*width` and `*height`. Each is needed if the piece uses it, and refused if it doesn't. |
+| `--map` | Shows the piece's [shape](#shaped-pieces) in place of the list. It refuses the same pieces, in the same words. |
+| `--rows 11-20` | Prints [just those rows](#just-some-rows). |
 
-    # European 4-in-1: each ring goes through two in the line above and two in the line below.
-    ratio 2.9 holds 4
-    ratio 4.5 holds 6
-
-    size steel wire 1.2 inner 4.8
-
-    tile pair
-      ring a b: steel
-      link b: a east.a south.a southeast.a
-    end
-
-    piece sleeve
-      row*height pair*width
-      join east west
-    end
+## Writing a chart
 
 Write one statement on a line. `#` starts a comment, and indentation is up to you. A name is a
 letter, and then any letters, digits, `-` and `_`. Define a size, a tile or a tile's own ring above
@@ -78,7 +92,7 @@ the line that uses it.
 
 | Statement | Where | Meaning |
 |-|-|-|
-| `ratio 2.9 holds 4` | top | Four rings fit through a ring whose aspect ratio is 2.9 or more, up to the next `ratio`. |
+| `ratio 2.9 holds 4` | top | A row of the *fit table*. Four rings fit through a ring whose aspect ratio is 2.9 or more, up to the next `ratio`. |
 | `size steel wire 1.2 inner 4.8` | top | A kind of ring. Use one unit for all of a chart's sizes, with up to six decimal places. |
 | `tile NAME` … `end` | top | A block of weave. It has either rings and links, or rows of other tiles. |
 | `piece NAME` … `end` | top | Something to make, from rows of tiles. |
@@ -88,11 +102,15 @@ the line that uses it.
 | `row*2 edge pair*10 edge` | tile, piece | Tiles from west to east. Rows go from north to south. `*N` repeats a tile or the row. `.` in place of a tile is an empty cell. |
 | `join east west`, `join north south` | piece | Joins two edges, to make a tube. Both close the tube into a loop. |
 
-**Neighbors.** A tile of rings fills one cell of the piece. `east.d` is the ring named `d` in the
-next cell to the east, whichever tile is there, and it's a mistake if that has no `d`. The directions
-are `north`, `northeast`, `east`, `southeast`, `south`, `southwest`, `west` and `northwest`. A link
-that would cross the piece's outer border, or that points into an empty cell, is left off. A link
-that's stated twice, or from both of its ends, is one link.
+**Neighbors.** A tile of rings fills one cell of the piece. `east.d` is the ring named `d` in the next
+cell to the east, whichever tile is there, and it's a mistake if that has no `d`. Such a link is
+*unmet*. The directions are `north`, `northeast`, `east`, `southeast`, `south`, `southwest`, `west` and
+`northwest`. A link that would cross the piece's outer border, or that points into an empty cell, is
+left off. A link that's stated twice, or from both of its ends, is one link.
+
+**The fit table.** A ring's aspect ratio is its inner diameter divided by its wire's thickness. The
+table is refused if it has a ratio twice, holds fewer rings at a higher ratio, or starts above one of
+the chart's sizes.
 
 **Fit.** A ring is *overfull* if it's linked with more rings than the table allows. It's *too tight*
 if the two thickest wires among those rings, or the only one, come to more than its inner diameter.
@@ -103,6 +121,9 @@ judges three or more wires together, so passing doesn't promise that a mixed wea
 edges like any others. Tiles in one row have to be equally high, and rows equally wide. See
 [examples/japanese.maille](examples/japanese.maille).
 
+**Tubes.** A tube that's only one or two cells around is *too narrow*, and is refused, if a ring would
+go through itself, or through another ring twice.
+
 **The piece's size.** In a piece, `*width` and `*height` repeat by the numbers given as `--width`
 and `--height`. So hems and clasps can stay as they are while the middle grows, as in
 [examples/bracelet.maille](examples/bracelet.maille).
@@ -110,7 +131,7 @@ and `--height`. So hems and clasps can stay as they are while the middle grows, 
 **Links that are never made.** Each word after the colon of a `link` line gets one warning if its tile
 is in the piece, and every copy of it crosses the outer border or points into an empty cell:
 
-    $ sed '18s/east.s2/southeast.s2/' examples/bracelet.maille | maille - --width 30 > list
+    $ sed '18s/east.s2/southeast.s2/' examples/bracelet.maille | tmp/main - --width 30 > tmp/list
     <stdin>:18:23: warning: this link is never made, since every copy of it crosses the outer border
       18 |   link g1 g2: east.s1 southeast.s2
          |                       ^^^^^^^^^^^^
@@ -148,7 +169,7 @@ have to be equally wide. `needs` cleans up the edges. This is from
 
 The last `b` of each row would hang by one link, so it's left out:
 
-    $ maille examples/earring.maille --map
+    $ tmp/main examples/earring.maille --map
     earring: 3 rows by 5 columns, flat
     15 rings and 20 links
     3 rings left out for too few links
@@ -177,7 +198,7 @@ trimmed away. Overfull and too tight are judged on the rings that stay.
 If you weave from the top down, `--rows 3-4` gives the instructions for rows 3 to 4, both included,
 and `--rows 3` for one row. Rows are numbered as in the labels.
 
-    $ maille examples/european.maille --width 2 --height 5 --rows 3-4
+    $ tmp/main examples/european.maille --width 2 --height 5 --rows 3-4
     sheet: 5 rows by 2 columns, flat
     20 rings and 27 links
     rows 3 to 4: 8 rings
@@ -217,83 +238,68 @@ point where you've woven all the rows above the range, and nothing else.
 Rows with no rings get an empty table and list. A range that's malformed, includes 0, runs backward
 or goes past the last row is refused.
 
+## Limits and exit codes
+
+A piece may have up to 5,000,000 rings, and a larger one is refused at once. That counts the rings
+before any is left out, and each empty cell as one. No tile or piece may have over 2^48 cells.
+
+The piece is held in memory, and 5,000,000 rings of European 4-in-1 take about 800 MB and 3 to 4
+seconds. A weave with more links takes more, and `--rows` takes up to half as much again if it asks for
+most of the piece.
+
+| Exit code | Meaning |
+|-|-|
+| 0 | The instructions were printed, perhaps with warnings. |
+| 1 | The piece can't be made as asked. |
+| 2 | The command line is wrong, the piece doesn't have those rows, or the file can't be read. |
+| 3 | The output couldn't be written. |
+| 102 | Memory ran out, though the system may kill the program first. |
+| 141 | The output's reader left, as `head` does. |
+
 ## What's proved and what's tested
 
-The proofs start once the chart and the command line have been read, and stop before the list, the
-totals and the map are written as text. Reading and writing are only tested, and so is that a run
-finishes. Below, a ring *stays* if it isn't left out for too few links.
+The proofs start once the chart and the command line have been read, and stop before anything is
+written as text. Below, a ring *stays* if it isn't left out for too few links, and a list without
+`--rows` is the list for all the rows.
 
-Proved, for any piece that gets instructions:
-- It's laid out from the given chart, at the given size and with its seams. Each cell has the tile
-  that the rows, repeats and nested tiles put there, as [src/shapes.stet](src/shapes.stet) defines.
-- It has at most 5,000,000 rings before any is left out, counting each empty cell as one.
-- Every link meets a ring of the name that it asks for, in the cell that it points to, unless it
-  crosses an edge that isn't joined or points into an empty cell. That includes the links of rings
-  that are left out.
-- A word of a `link` line has a warning exactly when it states a link, in one of the piece's tiles, that
-  meets its ring nowhere. That's before any ring is left out, and no word has two.
-- Each ring that stays has the links that it `needs`, to rings that also stay. No ring is left out
-  that could have stayed, by itself or together with others.
-- No ring that stays is overfull or too tight, as [Charts](#charts) defines them. That counts its
-  links to all the rings that stay, from any tile and across seams.
-- The count of rings left out is right. So is whether the map takes a cell to be empty, or to keep all,
-  some or none of its rings.
+These things are proved:
+- **The piece** is laid out from the given chart, at the given size and with its seams, as
+  [src/shapes.stet](src/shapes.stet) defines. Each ring that stays has the links that it `needs`, to
+  rings that also stay, and no ring is left out that could have stayed, alone or with others. The count
+  of rings left out is right, and so is whether the map takes a cell to be empty, or to keep all, some
+  or none of its rings.
+- **A piece is refused,** with at least one mistake, exactly when one of these is so. It or any tile
+  isn't a rectangle, or has too many cells. Its width or height is missing or unused. It has too many
+  rings, and then it's never laid out. A link is unmet or a tube is too narrow, before any ring is left
+  out. Among the rings that stay, one is overfull or too tight. No ring stays.
+- **The other refusals are exact too.** A fit table is refused just for the three faults given above.
+  With a good table, `needs` is refused just when it's more than the size holds. With a good piece, a
+  well-formed range is refused just when it goes past the last row.
+- **A word of a `link` line has a warning** exactly when it states a link, in one of the piece's tiles,
+  that meets its ring nowhere. No word has two.
+- **The list** adds each ring that stays in its rows once, and no other. It makes each link between two
+  rings that stay once, if the lower ring is in its rows, and no other. It only sends a ring through
+  rings that it has added, or that stay in the rows above. It takes the rings in reading order wherever
+  it can, and only starts a separate part when no ring that it has yet to add goes through the work so
+  far.
+- **Each size's total** is the number of rings of that size that the list adds. For the whole piece,
+  that's also the number in its cells, less those that are left out.
+- **Lists fit together.** Step numbers go on from the number of rings that stay in the rows above.
+  Rows 1-10 and then 11-20 add the same rings and make the same links as rows 1-20, perhaps in another
+  order. A range is judged to be in step exactly when it is, and its steps are then the whole list's
+  steps of the same numbers, with the same rings woven before them.
 
-Proved, for the whole piece's list and totals:
-- The list adds each ring that stays once, and no other. It only sends a ring through rings that are
-  already there.
-- It makes each of the chart's links between two rings that stay once, and no other.
-- It only starts a separate part when no ring that's still to be added goes through the work so far.
-- It takes the rings in reading order wherever it can.
-- Each size's total is the number of rings of that size that the list adds. That's also the number in
-  the piece's cells, less those that are left out.
+These things are only tested, by examples and by comparing random charts with a slow model:
+- **Reading** the chart and the command line is only tested. That includes which piece is picked, what
+  each name and direction stands for, and that only `.` makes a cell with no rings.
+- **All the printed text** is only tested: the labels, the list and its numbers, the totals, the map,
+  the heading's counts of links and separate parts, and when the line about switching lists appears.
+- **Which mistakes and warnings are printed** is only tested, with their order, reasons, rings and
+  places. So is that a refused run has no warnings, and that `--map` and `--rows` report the same
+  mistakes as a run without them.
+- **That a run finishes,** doesn't crash, and stays quick when the longest strip unravels, is only
+  tested.
 
-Proved, for the list and totals with `--rows`:
-- The list adds each ring that stays in those rows once, and no other. It only sends a ring through
-  rings that it has added already, or that stay in the rows above.
-- It makes each link between two rings that stay once, if the lower ring is in those rows. It makes no
-  other link.
-- It only starts a separate part when no ring that's still to be added *in those rows* goes through
-  the work so far, which includes the rows above.
-- Each size's total is the number of rings of that size that the list adds.
-- The step numbers go on from the right count, which is the number of rings that stay in the rows above.
-- Where you break off changes no ring or link. Rows 1-10 and then 11-20 add the same rings and make the
-  same links as rows 1-20, and all the rows together give those of the whole list. The order of the
-  steps may differ.
-- A range is judged to be in step exactly when it is, as [Just some rows](#just-some-rows) defines that.
-  Its steps are then the whole list's steps of the same numbers, with the same rings woven before them.
-
-Proved about refusals:
-- A piece is refused, with at least one mistake, exactly when one of these is so:
-  - it, or any tile of the chart, isn't a rectangle or has over 2^48 cells
-  - its width or height is missing, or is given and not used
-  - its cells would have over 5,000,000 rings in all, counted as above, and then they're never laid out
-  - a link is unmet, or a tube is so narrow that a ring would go through itself, or through another
-    twice
-  - among the rings that stay, one is overfull or too tight
-  - no ring stays
-- A fit table is refused exactly when it has a ratio twice, holds fewer rings at a higher ratio, or
-  starts above one of the sizes.
-- With a good table, a chart is refused for its `needs` exactly when a ring of some tile needs more
-  than its size holds.
-- With a good piece, a range of rows that runs forward from row 1 or later is refused exactly when it
-  goes past the last row.
-
-Only tested, by examples and by comparing the command's output for random charts with a slow model:
-- reading the chart and the command line, including which piece is picked, which size or tile a name
-  stands for, that only `.` makes a cell with no rings, and which way each direction points
-- that the warnings are printed, in the chart's order and with the right reason, and never in a run
-  that's refused
-- that the line about switching lists is printed for just the ranges that have steps and aren't in step
-- the printed text: the rings' labels, the list and its numbers, the table of totals, the map's rows,
-  characters and their places, and the heading's counts of links and separate parts
-- that `--map` refuses just what's refused without it, and `--rows` reports the same mistakes
-- that the list for some rows takes the rings in reading order wherever it can
-- which mistakes are reported, in what order, the rings that they name and the places that they
-  point at
-- that the program doesn't crash or hang, and stays quick when the longest strip unravels
-
-The wording of the messages, mistakes in the notation or in a range of rows, and the message for needing
-too much, are tested by examples alone. So are `link` lines with several rings on either side of the
-colon, and that warnings come before the instructions. That the parser gives a tile no name twice, and
-no link from a ring to itself, is checked again on every run.
+Examples alone test the wording of the messages, mistakes in the notation or in a range, needing too
+much, `link` lines with several rings on a side, and that warnings come before the instructions. That a
+tile has no name twice, and no link from a ring to itself, is checked again on every run.
