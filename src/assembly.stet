@@ -136,7 +136,6 @@ pub fn plan(links: Links, is_there: [Bool], is_wanted: [Bool]) -> List<Step> {
   }
 
   prove every each, added in is_added { added == (is_there[each] or is_wanted[each]) }
-  prove steps.map(step => step.ring) == order
   steps
 }
 

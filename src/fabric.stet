@@ -58,7 +58,11 @@ pub fn Fabric.new(take chart: Chart, take grid: Grid) -> Fabric {
   var rings = List<Placed>(), first_rings = List<Size>()
   for cell, tile in grid.tiles {
     invariant first_rings.size == cell
+
+    // The rings of the earlier cells are numbered in reading order, with no gaps.
     invariant rings.size == grid.tiles[..cell].sum(each => Int(chart.tiles[each].rings.size))
+
+    // Each number so far belongs to just one of them.
     invariant every ring, placed in rings {
       placed.cell < cell
         and placed.position < chart.tiles[grid.tiles[placed.cell]].rings.size

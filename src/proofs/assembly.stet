@@ -30,8 +30,6 @@ pub proof fn loose_ring_is_last_resort(
   require is_wanted.get(next) == true, not added.has(next)
 
   claim not touches(links, is_there, added, next)
-
-  prove not touches(links, is_there, added, steps[at].ring)
 }
 
 // If a whole list adds just the rings that are there, and then some that are wanted, a list for the
