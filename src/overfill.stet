@@ -9,7 +9,9 @@ fn holds(fabric: Fabric, ring: Size) -> Size { capacity.of(fabric.chart, fabric.
 // Says whether every ring that stays has room for all those that stay and are linked with it.
 pub spec fn has_room(fabric: Fabric, stays: [Bool]) -> Bool {
   every ring in 0..fabric.rings.size {
-    if stays.get(ring) == true { fabric.links_among(ring, stays) <= holds(fabric, ring) }
+    if stays.get(ring) == true {
+      fabric.links_among(ring, stays) <= capacity.of(fabric.chart, fabric.size_of(ring))
+    }
   }
 }
 
