@@ -4,8 +4,6 @@ import ./fabric { Fabric }
 import ./links { Links }
 import ./mistakes { Mistake }
 
-fn holds(fabric: Fabric, ring: Size) -> Size { capacity.of(fabric.chart, fabric.size_of(ring)) }
-
 // Says whether every ring that stays has room for all those that stay and are linked with it.
 pub spec fn has_room(fabric: Fabric, stays: [Bool]) -> Bool {
   every ring in 0..fabric.rings.size {
@@ -17,15 +15,17 @@ pub spec fn has_room(fabric: Fabric, stays: [Bool]) -> Bool {
 
 // Reports each ring of the chart once, at its fullest copy, which is the one to choose a size for.
 pub fn overfull_rings(fabric: Fabric, links: Links) -> List<Mistake> {
-  claim result.is_empty()
-    == every ring, others in links.partners { others.size <= holds(fabric, ring) }
+  claim result.is_empty() == every ring, others in links.partners {
+    others.size <= capacity.of(fabric.chart, fabric.size_of(ring))
+  }
 
   var fullest = Map<mistakes.Span, Size>()
   for ring, others in links.partners {
-    invariant fullest.is_empty()
-      == every done in 0..ring { links.partners[done].size <= holds(fabric, done) }
+    invariant fullest.is_empty() == every done in 0..ring {
+      links.partners[done].size <= capacity.of(fabric.chart, fabric.size_of(done))
+    }
 
-    if others.size <= holds(fabric, ring) { continue }
+    if others.size <= capacity.of(fabric.chart, fabric.size_of(ring)) { continue }
     edit worst = fullest.get_or_insert(fabric.ring(ring).name.at, ring)
     if others.size > links.partners[worst].size { worst = ring }
   }
@@ -37,10 +37,12 @@ pub fn overfull_rings(fabric: Fabric, links: Links) -> List<Mistake> {
 
 fn overfull(fabric: Fabric, ring: Size, others: [Size]) -> Mistake {
   names = others.sorted().map(other => fabric.label(other)).join(", ")
+  size = fabric.size_of(ring)
+  holds = capacity.of(fabric.chart, size)
   Mistake {
     at: fabric.ring(ring).name.at,
-    message: "{fabric.label(ring)} is overfull: it holds {holds(fabric, ring).with_noun("ring")}"
-      + ", but is linked with {others.size}: {names}",
-    notes: [capacity.note(fabric.chart, fabric.size_of(ring))],
+    message: "{fabric.label(ring)} is overfull: it holds {holds.with_noun("ring")}, but is linked "
+      + "with {others.size}: {names}",
+    notes: [capacity.note(fabric.chart, size)],
   }
 }

@@ -1,6 +1,7 @@
 // The rows that a run prints, for a maker who has woven those above them. Without `--rows`, that's
 // all of them.
 import ./assembly { Step, times_added, times_linked }
+import ./fabric { Fabric }
 import ./instructions { Instructions }
 
 part proofs/section
@@ -237,15 +238,16 @@ pub fn Section.totals(self) -> List<Int> {
     instructions.counts_each_ring(@whole, size)
   }
 
-  fabric = @whole.fabric
-  tally(@steps.map(step => fabric.ring(step.ring).size), fabric.chart.sizes.size)
+  tally(@whole.fabric, @steps)
 }
 
-fn tally(used: [Size], size_count: Size) -> List<Int> {
-  claim result.size == size_count and result.sum() == used.size
-  claim every size, total in result { total == used.count_of(size) }
+fn tally(fabric: Fabric, steps: [Step]) -> List<Int> {
+  claim result.size == fabric.chart.sizes.size and result.sum() == steps.size
+  claim every size, total in result {
+    total == steps.count(step => fabric.size_position(step.ring) == size)
+  }
 
-  var totals = List.filled(size_count, 0)
-  for size in used { totals[size] += 1 }
+  var totals = List.filled(fabric.chart.sizes.size, 0)
+  for step in steps { totals[fabric.ring(step.ring).size] += 1 }
   totals
 }
