@@ -100,12 +100,14 @@ fn write_map<E>(section: Section, add: fn([u8]) fails E) {
   rows = section.rows
   number_width = "{rows.last}".size
   for row in rows.first - 1..rows.last {
-    var marks = ""
+    var line = "{row + 1}".pad_start(number_width)
+    line.push(' ')
     for column in 0..grid.width {
-      marks.add(mark(section.whole.fill(row * grid.width + column)))
+      line.add(mark(section.whole.fill(row * grid.width + column)))
     }
 
-    add("{"{row + 1}".pad_start(number_width)} {marks}\n")
+    line.push('\n')
+    add(line)
   }
 }
 
