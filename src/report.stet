@@ -103,7 +103,7 @@ fn write_map<E>(section: Section, add: fn([u8]) fails E) {
     var line = "{row + 1}".pad_start(number_width)
     line.push(' ')
     for column in 0..grid.width {
-      line.add(mark(section.whole.fill(row * grid.width + column)))
+      line.push(mark(section.whole.fill(row * grid.width + column)))
     }
 
     line.push('\n')
@@ -111,9 +111,9 @@ fn write_map<E>(section: Section, add: fn([u8]) fails E) {
   }
 }
 
-table mark(fill: Fill) -> Str {
-  :whole    => "#"
-  :partial  => "+"
-  :left_out => "x"
-  :empty    => "."
+table mark(fill: Fill) -> u8 {
+  :whole    => '#'
+  :partial  => '+'
+  :left_out => 'x'
+  :empty    => '.'
 }
